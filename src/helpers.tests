@@ -1,5 +1,6 @@
 // Short ways to write test data, and a floating-point model of the triangle that shares no code
 // with the program.
+import ./region { Region }
 import ./teas { Figure, Point, Share, Shares }
 
 // The dispersion share is whatever is left.
@@ -51,4 +52,59 @@ fn measure(from: Spot, start: Spot, end: Spot, fraction: F64) -> F64 {
 
 pub fn length_of(distance: teas.Distance) -> F64 {
   (F64(distance.numerator) / F64(distance.denominator)).sqrt() / 10_000.0
+}
+
+pub fn outline(corners: [(Share, Share)]) -> Region {
+  Region.new(corners.map(((polar, hydrogen)) => at(polar, hydrogen)))
+}
+
+// Points on a coarse grid, so that generated ones often line up or coincide.
+pub type Tenths = Int where 0 <= it <= 10
+pub data Coarse { first: Tenths, second: Tenths }
+
+pub fn Coarse.shares(self) -> Shares {
+  Cuts { first: Figure(@first * 10), second: Figure(@second * 10) }.shares()
+}
+
+pub fn Coarse.point(self) -> Point { @shares().point() }
+
+// Makes a region by adding each corner that doesn't tangle the outline.
+pub fn untangled(corners: [Point]) -> Region {
+  var region = outline([(20, 20), (50, 20), (20, 50)])
+  for corner in corners {
+    for position in 0..region.corners.size {
+      var tried = copy region.corners
+      tried.insert(position, corner)
+      region = Region.new(tried) catch _ { continue }
+      break
+    }
+  }
+
+  region
+}
+
+pub fn measure_to_outline(point: Point, corners: [Point]) -> F64 {
+  var nearest = F64.infinity()
+  for index, corner in corners {
+    next = corners[(index + 1) % corners.size]
+    nearest = min(nearest, measure_to_segment(on_paper(point), on_paper(corner), on_paper(next)))
+  }
+
+  nearest
+}
+
+// Seen from inside, a walk round the outline makes a full turn.
+pub fn is_enclosed(point: Point, corners: [Point]) -> Bool {
+  if measure_to_outline(point, corners) < 0.000_000_001 { return true }
+  from = on_paper(point)
+  var angle = 0.0
+  for index, corner in corners {
+    a = on_paper(corner)
+    b = on_paper(corners[(index + 1) % corners.size])
+    cross = (a.x - from.x) * (b.y - from.y) - (a.y - from.y) * (b.x - from.x)
+    dot = (a.x - from.x) * (b.x - from.x) + (a.y - from.y) * (b.y - from.y)
+    angle += cross.atan2(dot)
+  }
+
+  angle.abs() > 3.0
 }

@@ -97,8 +97,12 @@ pub spec fn excess(point: Point, edge: Edge, place: Fraction, distance: Distance
     - 4 * place.whole * place.whole * distance.numerator
 }
 
+pub spec fn is_no_nearer(point: Point, edge: Edge, distance: Distance) -> Bool {
+  every place: Fraction { excess(point, edge, place, distance) >= 0 }
+}
+
 pub spec fn is_nearest(point: Point, edge: Edge, distance: Distance) -> Bool {
-  (every place: Fraction { excess(point, edge, place, distance) >= 0 })
+  is_no_nearer(point, edge, distance)
     and any place: Fraction { excess(point, edge, place, distance) == 0 }
 }
 

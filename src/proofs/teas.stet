@@ -105,3 +105,27 @@ proof fn foot_is_nearest(point: Point, edge: Edge, distance: Distance) {
     completed_square(to_start, along, length, foot)
   }
 }
+
+// If a / b >= c / d and c / d >= e / f, then a / b >= e / f, and strictly if the second step is.
+proof fn fractions_chain(a: Int, b: Int, c: Int, d: Int, e: Int, f: Int) {
+  require b > 0, d > 0, f > 0, a * d >= c * b, c * f >= e * d
+  claim a * f >= e * b
+  claim if c * f > e * d { a * f > e * b }
+}
+
+pub proof fn shorter_is_no_nearer(point: Point, edge: Edge, far: Distance, near: Distance) {
+  require is_no_nearer(point, edge, far), not near.exceeds(far)
+  claim is_no_nearer(point, edge, near)
+
+  prove every place: Fraction { excess(point, edge, place, near) >= 0 } by {
+    prove excess(point, edge, place, far) >= 0
+    fractions_chain(
+      ruler(point, edge, place),
+      4 * place.whole * place.whole,
+      far.numerator,
+      far.denominator,
+      near.numerator,
+      near.denominator,
+    )
+  }
+}
