@@ -1,5 +1,6 @@
 // Short ways to write test data, and a floating-point model of the triangle that shares no code
 // with the program.
+import ./blends { Blend }
 import ./region { Region }
 import ./teas { Figure, Point, Share, Shares }
 
@@ -107,4 +108,25 @@ pub fn is_enclosed(point: Point, corners: [Point]) -> Bool {
   }
 
   angle.abs() > 3.0
+}
+
+// Every way to share 100% among the solvents in steps, as one percentage for each solvent.
+pub fn all_recipes(solvent_count: Int, step: Int, max_ingredients: Int) -> List<List<Int>> {
+  var recipes: List<List<Int>> = [[]]
+  for _ in 0..solvent_count {
+    var longer = List<List<Int>>()
+    for recipe in recipes {
+      for percent in 0..=100 - recipe.sum() by step { longer.push(recipe + [percent]) }
+    }
+
+    recipes = longer
+  }
+
+  recipes.filter(recipe => recipe.sum() == 100 and recipe.count(n => n > 0) <= max_ingredients)
+}
+
+pub fn recipe_of(blend: Blend, solvent_count: Size) -> List<Int> {
+  var recipe = List.filled(solvent_count, 0)
+  for part in blend.parts { recipe[part.solvent] += part.percent }
+  recipe
 }
