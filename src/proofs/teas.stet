@@ -107,7 +107,7 @@ proof fn foot_is_nearest(point: Point, edge: Edge, distance: Distance) {
 }
 
 // If a / b >= c / d and c / d >= e / f, then a / b >= e / f, and strictly if the second step is.
-proof fn fractions_chain(a: Int, b: Int, c: Int, d: Int, e: Int, f: Int) {
+pub proof fn fractions_chain(a: Int, b: Int, c: Int, d: Int, e: Int, f: Int) {
   require b > 0, d > 0, f > 0, a * d >= c * b, c * f >= e * d
   claim a * f >= e * b
   claim if c * f > e * d { a * f > e * b }

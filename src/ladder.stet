@@ -1,0 +1,111 @@
+// Decides which blends are worth a trial patch, and in what order.
+part proofs/ladder
+
+import ./blends { Blend, Plan, Solvent }
+import ./region { Region, is_clearance }
+import ./teas { Distance, Fraction, Length, Point }
+
+// What the user knows about their solvents and the painting.
+pub data Study { solvents: List<Solvent>, varnish: Region, paint: Region }
+
+pub type Verdict = outside_varnish | in_paint | within_margin | qualifies(clearance: Distance)
+
+pub fn Study.judge(self, point: Point, margin: Length) -> Verdict {
+  claim (result is :outside_varnish) == not @varnish.contains(point)
+  claim (result is :in_paint) == (@varnish.contains(point) and @paint.contains(point))
+  claim if result is :within_margin { not is_beyond(point, @paint, margin) }
+  claim if result is :qualifies(clearance) {
+    is_beyond(point, @paint, margin) and is_clearance(point, @paint, clearance)
+  }
+
+  if not @varnish.contains(point) { return :outside_varnish }
+  if @paint.contains(point) { return :in_paint }
+  clearance = @paint.distance_to_outline(point)
+  proof clearance_decides(point, @paint, clearance, margin)
+  if clearance.exceeds(Distance.of(margin)) { :qualifies(clearance) } else { :within_margin }
+}
+
+// A ruler measures more than the margin from the point to every place on the paint's outline.
+pub spec fn is_beyond(point: Point, paint: Region, margin: Length) -> Bool {
+  ticks = margin.units * 100
+  every index in 0..paint.corners.size {
+    every place: Fraction {
+      teas.ruler(point, paint.edge(index), place) > 4 * place.whole * place.whole * ticks * ticks
+    }
+  }
+}
+
+pub data Candidate { blend: Blend, point: Point, clearance: Distance }
+
+pub spec fn is_sound(candidate: Candidate, study: Study, margin: Length) -> Bool {
+  blends.is_average(candidate.point, candidate.blend, study.solvents)
+    and study.varnish.contains(candidate.point)
+    and not study.paint.contains(candidate.point)
+    and is_beyond(candidate.point, study.paint, margin)
+    and is_clearance(candidate.point, study.paint, candidate.clearance)
+}
+
+pub spec fn is_ranked(candidates: [Candidate]) -> Bool {
+  every later in 0..candidates.size {
+    every earlier in 0..later {
+      candidates[earlier].clearance.numerator * candidates[later].clearance.denominator
+        >= candidates[later].clearance.numerator * candidates[earlier].clearance.denominator
+    }
+  }
+}
+
+// How many blends got each verdict.
+pub data Tally {
+  outside_varnish: Int = 0,
+  in_paint: Int = 0,
+  within_margin: Int = 0,
+  qualified: Int = 0,
+}
+
+pub fn Tally.tried(self) -> Int { @outside_varnish + @in_paint + @within_margin + @qualified }
+
+pub type Limit = Int where it >= 1, "has to be at least 1"
+pub data Ladder { candidates: List<Candidate>, tally: Tally }
+
+// Finds the `limit` candidates that have the most clearance.
+pub fn search(study: Study, margin: Length, plan: Plan, limit: Limit) -> Ladder {
+  claim every candidate in result.candidates { is_sound(candidate, study, margin) }
+  claim is_ranked(result.candidates)
+  claim result.candidates.size == min(result.tally.qualified, limit)
+
+  var candidates = List<Candidate>(), tally = Tally {}
+  plan.each_blend(study.solvents.size, blend => {
+    invariant every candidate in candidates { is_sound(candidate, study, margin) }
+    invariant min(tally.qualified, limit) <= candidates.size <= tally.qualified
+
+    point = blend.position(study.solvents)
+    match study.judge(point, margin) {
+      :outside_varnish => tally.outside_varnish += 1
+      :in_paint => tally.in_paint += 1
+      :within_margin => tally.within_margin += 1
+      :qualifies(clearance) => {
+        tally.qualified += 1
+        candidates.push(Candidate { blend, point, clearance })
+
+        // Millions may qualify, so drop the worst as we go.
+        if candidates.size / 2 >= limit { keep_best(edit candidates, limit) }
+      }
+    }
+  })
+
+  keep_best(edit candidates, limit)
+  Ladder { candidates, tally }
+}
+
+// The sort is stable, so ties stay in the order that they were tried.
+fn keep_best(edit candidates: List<Candidate>, limit: Limit) {
+  claim is_ranked(candidates)
+  claim candidates.size == min((old candidates).size, limit)
+  claim every kept in candidates { (old candidates).has(kept) }
+  claim every each in old candidates {
+    candidates.has(each) or every kept in candidates { not each.clearance.exceeds(kept.clearance) }
+  }
+
+  candidates.sort_with((a, b) => a.clearance.exceeds(b.clearance))
+  candidates.truncate(limit)
+}

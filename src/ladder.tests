@@ -1,0 +1,102 @@
+import ./helpers {
+  Coarse, all_recipes, at, is_enclosed, length_of, measure_to_outline, outline, recipe_of, shares,
+  untangled,
+}
+import ./teas { Shares }
+
+// The paint's nearest edge is at right angles to the triangle's base, and its ends are far away.
+// So a point at (20, 40 - n) has a clearance of exactly n.
+fn study_of(figures: [Shares]) -> Study {
+  Study {
+    solvents: figures.map(each => Solvent { name: "any", shares: each }),
+    varnish: outline([(10, 10), (30, 10), (30, 50), (10, 50)]),
+    paint: outline([(0, 50), (40, 30), (40, 60), (0, 90)]),
+  }
+}
+
+test "a mixture has to be in the varnish, and clear of the paint by more than the margin" {
+  study = study_of([])
+  expect study.judge(at(20, 9.99), 3) == :outside_varnish
+  expect study.judge(at(20, 10), 3) is :qualifies(_)
+  expect study.judge(at(20, 36.99), 3) is :qualifies(_)
+  expect study.judge(at(20, 37), 3) == :within_margin
+  expect study.judge(at(20, 49), 3) == :in_paint
+}
+
+test "with no margin, the paint's outline is still refused" {
+  expect study_of([]).judge(at(20, 40), 0) == :in_paint
+  expect study_of([]).judge(at(20, 39.99), 0) is :qualifies(_)
+}
+
+test "a blend can qualify when neither of its solvents does" {
+  study = study_of([shares(20, 48), shares(20, 0)])
+  ladder = search(study, 5, Plan { step: 25, max_ingredients: 2 }, 10)
+  expect ladder.candidates.map(each => (recipe_of(each.blend, 2), each.clearance.rounded_down()))
+    == [([25, 75], 28), ([50, 50], 16)]
+  expect ladder.tally == Tally { outside_varnish: 1, in_paint: 1, within_margin: 1, qualified: 2 }
+}
+
+test "ties go to fewer ingredients, and then to the solvent that's listed first" {
+  study = study_of([shares(20, 20), shares(20, 20), shares(20, 20)])
+  limit = each(1, 2, 3, 4, 6, Int.max_value())
+  ladder = search(study, 5, Plan { step: 50, max_ingredients: 3 }, limit)
+  in_order: List<List<Int>> = [
+    [100, 0, 0],
+    [0, 100, 0],
+    [0, 0, 100],
+    [50, 50, 0],
+    [50, 0, 50],
+    [0, 50, 50],
+  ]
+  expect ladder.candidates.map(each => recipe_of(each.blend, 3)) == in_order.first_items(limit)
+}
+
+test "the margin isn't relaxed when nothing qualifies" {
+  ladder = search(study_of([shares(20, 10)]), 30, Plan { step: 10, max_ingredients: 3 }, 10)
+  expect ladder == Ladder { candidates: [], tally: Tally { within_margin: 1 } }
+}
+
+fn average(recipe: [Int], solvents: [Solvent]) -> Point {
+  var polar = 0, hydrogen = 0
+  for index, percent in recipe {
+    polar += solvents[index].shares.point().polar * percent / 100
+    hydrogen += solvents[index].shares.point().hydrogen * percent / 100
+  }
+
+  Point { dispersion: 1_000_000 - polar - hydrogen, polar, hydrogen }
+}
+
+type SmallMargin = Int where 0 <= it <= 12
+type SmallLimit = Int where 1 <= it <= 40
+
+test "the ladder is the best of what the paper model accepts" (
+  figures: [Coarse; 4],
+  varnish: [Coarse; 4],
+  paint: [Coarse; 3],
+  margin: SmallMargin,
+  limit: SmallLimit,
+) {
+  study = Study {
+    solvents: figures.map(each => Solvent { name: "any", shares: each.shares() }),
+    varnish: untangled([at(0, 0), at(0, 70)] + varnish.map(each => each.point())),
+    paint: untangled(paint.map(each => each.point())),
+  }
+
+  var clearances = List<F64>()
+  recipes = all_recipes(4, 20, 3)
+  for recipe in recipes {
+    point = average(recipe, study.solvents)
+    clearance = measure_to_outline(point, study.paint.corners)
+    is_safe = not is_enclosed(point, study.paint.corners) and clearance > F64(margin) + 0.000_000_1
+    if is_safe and is_enclosed(point, study.varnish.corners) { clearances.push(clearance) }
+  }
+
+  clearances.sort_by(clearance => -clearance)
+  ladder = search(study, teas.Figure(margin), Plan { step: 20, max_ingredients: 3 }, limit)
+  expect ladder.tally.tried() == recipes.size and ladder.tally.qualified == clearances.size
+  expect ladder.candidates.size == min(clearances.size, limit)
+  for rank, candidate in ladder.candidates {
+    expect candidate.point == average(recipe_of(candidate.blend, 4), study.solvents)
+    expect (length_of(candidate.clearance) - clearances[rank]).abs() < 0.000_001
+  }
+}
