@@ -18,6 +18,9 @@ pub const ticks_per_hundredth = 100
 pub const side = 1_000_000
 pub type Ticks = Int where 0 <= it <= side
 
+// A number of ticks, as a share.
+type Exact = Decimal(4)
+
 pub data Point { dispersion: Ticks, polar: Ticks, hydrogen: Ticks }
   where dispersion + polar + hydrogen == side
 
@@ -26,6 +29,15 @@ pub fn Shares.point(self) -> Point {
     dispersion: @dispersion.units * ticks_per_hundredth,
     polar: @polar.units * ticks_per_hundredth,
     hydrogen: @hydrogen.units * ticks_per_hundredth,
+  }
+}
+
+// As in an input file: "36 18 46".
+pub Point is Shown {
+  fn text(self) -> Text {
+    [@dispersion, @polar, @hydrogen]
+      .map(ticks => Exact.units(ticks).text().without_trailing_zeros())
+      .join(" ")
   }
 }
 

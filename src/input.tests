@@ -1,0 +1,76 @@
+import ./helpers { Cuts, at, shares, untangled }
+
+const regions = "[varnish]\n100 0 0\n50 50 0\n50 0 50\n[paint]\n0 100 0\n20 80 0\n0 80 20\n"
+
+fn complaint(contents: [u8]) -> Text {
+  _ = parse(contents) catch mistake { return mistake.message() }
+  "accepted"
+}
+
+test "names may have spaces and digits, and layout doesn't matter" {
+  study = parse(
+    regions
+      + "\u{feff} [Solvents]\r\n\n # a note\r\nShellsol  D 40\t97.5 1.25 1.25\r\n[x] #2 0 0 100"
+  )
+  expect study.solvents == [
+    Solvent { name: "Shellsol D 40", shares: shares(1.25, 1.25) },
+    Solvent { name: "[x] #2", shares: shares(0, 100) },
+  ]
+  expect study.varnish.corners == [at(0, 0), at(50, 0), at(0, 50)]
+  expect study.paint.corners == [at(100, 0), at(80, 0), at(80, 20)]
+}
+
+test "a mistake in a line is reported with its number" {
+  expect complaint("Ethanol 36 18 46")
+    == "line 1: expected [solvents], [varnish] or [paint] before this line"
+  expect complaint("\n[glaze]") == "line 2: [glaze] isn't one of [solvents], [varnish] and [paint]"
+  expect complaint(regions + "[paint]") == "line 9: there's already a [paint] section"
+  expect complaint("[solvents]\n36 18 46")
+    == "line 2: expected a name and three shares: dispersion, polar and hydrogen bonding"
+  expect complaint("[paint]\n" + each("50 50", "50 50 0 0"))
+    == "line 2: expected three shares: dispersion, polar and hydrogen bonding"
+  expect complaint("[solvents]\nEthanol 36 18 46.01") == "line 2: the shares total 100.01, not 100"
+  expect complaint("[paint]\n36 18 45") == "line 2: the shares total 99, not 100"
+  expect complaint("[solvents]\nEthanol 36 18 46\nethanol 36 19 45")
+    == "line 3: there's already a solvent called \"ethanol\""
+  expect complaint(concat(["# fine\n", [0xff]])) == "line 2: the text isn't UTF-8"
+}
+
+test "a share is a number from 0 to 100, and is never rounded" {
+  word = each("-1", "100.01", "33.333", "3,5", "NaN", "1e99", "99999999999999999999")
+  expect complaint("[paint]\n50 {word} 50")
+    == "line 2: \"{word}\" isn't a share from 0 to 100 with at most two decimal places"
+}
+
+test "every section is needed, and an outline has to be a polygon" {
+  start = "[solvents]\nEthanol 36 18 46\n[varnish]\n100 0 0\n50 50 0\n"
+  expect complaint(each("", regions)) == "the [solvents] section is missing or empty"
+  expect complaint(start) == "the varnish outline needs at least three different corners"
+  expect complaint(start + "50 0 50") == "the [paint] section is missing or empty"
+  expect complaint(start + "49.5 0 50.5\n0 50 50")
+    == "the varnish outline runs into itself, where the edge from (50 50 0) to (49.5 0 50.5) meets"
+      + " the one from (0 50 50) to (100 0 0); list its corners in order around it"
+}
+
+test "what's written is read back" (figures: [Cuts; 3], varnish: [Cuts; 4], paint: [Cuts; 2]) {
+  study = Study {
+    solvents: List.filled_by(3, n => Solvent { name: "No. {n}", shares: figures[n].shares() }),
+    varnish: untangled(varnish.map(each => each.point())),
+    paint: untangled(paint.map(each => each.point())),
+  }
+
+  var text = "[paint]\n"
+  for corner in study.paint.corners { text.add("{corner}\n") }
+  text.add("[solvents]\n")
+  for solvent in study.solvents { text.add("{solvent.name} {solvent.shares.point()}\n") }
+  text.add("[varnish]\n")
+  for corner in study.varnish.corners { text.add("{corner}\n") }
+  expect parse(text) == study
+}
+
+test "damaged input is read or refused, without a panic" (position: u16, new_byte: u8?) {
+  var contents = copy "# note\n[solvents]\nEthanol 36 18.5 45.5\n{regions}".bytes
+  index = Int(position) % contents.size
+  if new_byte is some(byte) { contents[index] = byte } else { contents.truncate(index) }
+  _ = complaint(contents)
+}
