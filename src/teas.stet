@@ -7,7 +7,7 @@ pub type Figure = Decimal(2)
 pub type Share = Figure where 0 <= it <= 100
 
 // A length on the triangle, whose sides are 100 long.
-pub type Length = Figure where 0 <= it <= 100
+pub type Length = Figure where 0 <= it <= 100, "has to be from 0 to 100"
 
 pub data Shares { dispersion: Share, polar: Share, hydrogen: Share }
   where dispersion + polar + hydrogen == 100
@@ -30,6 +30,10 @@ pub fn Shares.point(self) -> Point {
     polar: @polar.units * ticks_per_hundredth,
     hydrogen: @hydrogen.units * ticks_per_hundredth,
   }
+}
+
+pub fn nearest_figure(ticks: Ticks) -> Figure {
+  Figure.units((ticks + ticks_per_hundredth / 2) / ticks_per_hundredth)
 }
 
 // As in an input file: "36 18 46".
