@@ -10,16 +10,17 @@ Ethanol         36  18  46
 Water           18  28  54
 
 [varnish]
-78   8  14
-68  22  10
+80   6  14
+72  20   8
 44  38  18
-30  28  42
-34  14  52
-56   6  38
+32  28  40
+36  14  50
+58   5  37
 
 [paint]
-68  20  12
-54  38   8
-36  44  20
-38  30  32
-56  19  25
+58  27  15
+44  46  10
+26  50  24
+20  30  50
+32  20  48
+48  22  30

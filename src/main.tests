@@ -40,9 +40,9 @@ test "candidates are listed with the most clearance first" with scenarios {
         2  in the varnish region, and more than 5 from the paint region
 
       Candidates for trial patches, most clearance first:
-      Rank  Clearance  Disp.  Polar  Hydr.  By volume
-         1      28.00  68.00  20.00  12.00  75% Mild + 25% Harsh
-         2      16.00  56.00  20.00  24.00  50% Mild + 50% Harsh
+      Rank  Mark  Clearance  Disp.  Polar  Hydr.  By volume
+         1     1      28.00  68.00  20.00  12.00  75% Mild + 25% Harsh
+         2     2      16.00  56.00  20.00  24.00  50% Mild + 50% Harsh
       """
   })
 }
@@ -68,6 +68,16 @@ test "a list that was cut short says so" with scenarios {
     shortened = findings("in --margin 5 --top 1")
     expect shortened.contains("(1 of 5; --top shows more):")
     expect shortened.ends_with("25.60  65.60  20.00  14.40  70% Mild + 30% Harsh")
+  })
+}
+
+test "the plot has the candidates' marks, and a solvent under one takes its mark" with scenarios {
+  with_tool(() => {
+    with_neat = study.replace("Mild 80 20 0", "Mild 70 20 10")
+    output = run_command("--margin 5 --step 25", input: with_neat).stdout
+    row = output.lines().first_where(line => line.contains("80 /")) else panic("it has a label")
+    expect row.find_bytes("B") == 34 and row.find_bytes("2") == 54 and row.find_bytes("1") == 61
+    expect output.contains("   1  70.00  20.00  10.00  Mild\n   B  32.00  20.00  48.00  Harsh\n")
   })
 }
 

@@ -2,15 +2,39 @@
 import unicode
 import ./blends { Blend, Plan, Solvent }
 import ./ladder { Ladder, Study, Tally }
+import ./plot { Plot, Shade }
 import ./teas { Length }
 
+const solvent_symbols = "ABCDEFGHIJKLMNOPQRSTUVWYZ"  // X would look like the paint's shading.
+const rank_symbols = "123456789"
+
 pub fn render(study: Study, margin: Length, plan: Plan, ladder: Ladder) -> Text {
-  summary = summary_of(ladder.tally, margin, plan)
-  if ladder.candidates.is_empty() {
-    return "{summary}\nNo mixture qualifies with a safety margin of {short(margin)}.\n"
+  // The tables add their marks to the plot, so it's drawn after them. Candidates go first, so
+  // that a solvent can't hide the best one.
+  var plot = Plot(study, margin)
+  findings = if ladder.candidates.is_empty() {
+    "No mixture qualifies with a safety margin of {short(margin)}.\n"
+  } else {
+    "{heading_of(ladder)}\n{candidate_table(study, ladder, edit plot)}"
   }
 
-  "{summary}\n{heading_of(ladder)}\n{candidate_table(study, ladder)}"
+  solvents = solvent_table(study.solvents, edit plot)
+  [plot.draw(), shade_key(), solvents, summary_of(ladder.tally, margin, plan), findings].join("\n")
+}
+
+fn shade_key() -> Text {
+  Shade.all.map(shade => "{shade.symbol} {shade.meaning}").join("   ") + "\n"
+}
+
+fn solvent_table(solvents: [Solvent], edit plot: Plot) -> Text {
+  var rows: List<List<Text>> = [["Mark", "Disp.", "Polar", "Hydr.", "Solvent"]]
+  for index, solvent in solvents {
+    point = solvent.shares.point()
+    mark = plot.mark(point, Char(solvent_symbols.get(index) else '@'))
+    rows.push(["{mark}"].list() + share_cells(point) + [solvent.name])
+  }
+
+  unicode.format_table(rows, [:right; 4])
 }
 
 fn summary_of(tally: Tally, margin: Length, plan: Plan) -> Text {
@@ -34,17 +58,20 @@ fn heading_of(ladder: Ladder) -> Text {
   "{heading} ({shown} of {ladder.tally.qualified}; --top shows more):"
 }
 
-fn candidate_table(study: Study, ladder: Ladder) -> Text {
-  var rows: List<List<Text>> = [["Rank", "Clearance", "Disp.", "Polar", "Hydr.", "By volume"]]
+fn candidate_table(study: Study, ladder: Ladder, edit plot: Plot) -> Text {
+  var rows: List<List<Text>> = [
+    ["Rank", "Mark", "Clearance", "Disp.", "Polar", "Hydr.", "By volume"],
+  ]
   for index, candidate in ladder.candidates {
+    mark = plot.mark(candidate.point, Char(rank_symbols.get(index) else '*'))
     rows.push(
-      ["{index + 1}", "{candidate.clearance.rounded_down()}"].list()
+      ["{index + 1}", "{mark}", "{candidate.clearance.rounded_down()}"].list()
         + share_cells(candidate.point)
         + [recipe(candidate.blend, study.solvents)]
     )
   }
 
-  unicode.format_table(rows, [:right, :right, :right, :right, :right])
+  unicode.format_table(rows, [:right; 6])
 }
 
 fn share_cells(point: teas.Point) -> List<Text> {

@@ -1,0 +1,131 @@
+// Draws the triangle in characters: polar at the top, hydrogen bonding at the bottom left and
+// dispersion at the bottom right.
+import ./ladder { Study }
+import ./region { Region }
+import ./teas { Distance, Length, Point, side }
+
+// A character is about twice as tall as it's wide, so these look equilateral, and fit in 80
+// columns with their labels. Both divide by 10, so that the labels fall on whole cells.
+const height = 30
+const width = 70
+const rows_per_label = height / 10
+const columns_per_label = width / 10
+const left_gutter = 5
+
+// Row 0 is the base.
+data Cell { row: Int, column: Int }
+
+pub table Shade | symbol: Char | meaning: Str {
+  varnish       | '.'          | "varnish, clear of paint"
+  margin        | ':'          | "varnish, in the margin"
+  both          | '#'          | "varnish and paint"
+  paint         | 'x'          | "paint"
+}
+
+table shade_of(in_varnish: Bool, in_paint: Bool, is_near_paint: Bool) -> Shade? {
+  true  | true  | _     => :both
+  true  | false | true  => :margin
+  true  | false | false => :varnish
+  false | true  | _     => :paint
+  false | false | _     => none
+}
+
+pub type Plot { shades: Map<Cell, Shade>, marks: Map<Cell, Char> }
+
+// A cell counts as part of a region if the outline passes through it, so that a thin region can't
+// vanish between the cells' centers.
+pub fn Plot.new(study: Study, margin: Length) -> Plot {
+  varnish_outline = outline_cells(study.varnish)
+  paint_outline = outline_cells(study.paint)
+  var shades = Map<Cell, Shade>()
+  for row in 0..=height {
+    for column in first_column(row)..=last_column(row) {
+      cell = Cell { row, column }
+      center = center_of(cell)
+      shade = shade_of(
+        varnish_outline.has(cell) or study.varnish.contains(center),
+        paint_outline.has(cell) or study.paint.contains(center),
+        not study.paint.distance_to_outline(center).exceeds(Distance.of(margin)),
+      )
+      if shade is some(found) { shades[cell] = found }
+    }
+  }
+
+  Plot { shades, marks: Map() }
+}
+
+// Marks the point's cell unless it has a mark already. Returns the mark that's drawn there.
+pub fn Plot.mark(edit self, point: Point, symbol: Char) -> Char {
+  @marks.get_or_insert(cell_of(point), symbol)
+}
+
+pub fn Plot.draw(self) -> Text {
+  var drawing = ""
+  for row in reverse 0..=height {
+    polar = row * 100 / height
+    is_labeled = row % rows_per_label == 0
+    left = if is_labeled { "{100 - polar} /" } else { "/" }
+    title = if row == height / 2 + 1 { "hydrogen bonding    " } else { "" }
+    drawing.add((title + left).pad_start(left_gutter + first_column(row)))
+    for column in first_column(row)..=last_column(row) {
+      drawing.push_char(@symbol_at(Cell { row, column }))
+    }
+
+    drawing.add(if is_labeled { "\\ {polar}" } else { "\\" })
+    drawing.add(if row == height / 2 + 1 { "    polar\n" } else { "\n" })
+  }
+
+  drawing + base_axis()
+}
+
+fn Plot.symbol_at(self, cell: Cell) -> Char {
+  @marks.get(cell) else @shades.get(cell)?.symbol else ' '
+}
+
+fn base_axis() -> Text {
+  gutter = " ".repeat(left_gutter)
+  line = ("+" + "-".repeat(columns_per_label - 1)).repeat(10) + "+"
+  var labels = "0"
+  for share in 10..=100 by 10 { labels.add("{share}".pad_start(columns_per_label)) }
+  title = "dispersion".pad_start(width / 2 + 5)
+  "{gutter}{line}\n{gutter}{labels}\n{gutter}{title}\n"
+}
+
+fn first_column(row: Int) -> Int { nearest(row * width, 2 * height) }
+fn last_column(row: Int) -> Int { width - first_column(row) }
+
+fn nearest(numerator: Int, denominator: Int) -> Int {
+  (2 * numerator + denominator) / (2 * denominator)
+}
+
+// Rounding the row can leave a point beside the triangle's sloping side, so it's moved back in.
+fn cell_of(point: Point) -> Cell {
+  row = nearest(point.polar * height, side)
+  column = nearest((2 * point.dispersion + point.polar) * width, 2 * side)
+  Cell { row, column: column.clamp(first_column(row), last_column(row)) }
+}
+
+// For a cell at the end of a row, whose center may be outside the triangle, this is on the side.
+fn center_of(cell: Cell) -> Point {
+  polar = cell.row * side / height
+  dispersion = (cell.column * side / width - polar / 2).clamp(0, side - polar)
+  Point { dispersion, polar, hydrogen: side - polar - dispersion }
+}
+
+// No edge is longer than a side, so these steps are under a cell apart.
+const steps_per_edge = 2 * width
+
+fn outline_cells(region: Region) -> Set<Cell> {
+  var cells = Set<Cell>()
+  for index in 0..region.corners.size {
+    edge = region.edge(index)
+    for done in 0..steps_per_edge {
+      left = steps_per_edge - done
+      dispersion = (edge.start.dispersion * left + edge.end.dispersion * done) / steps_per_edge
+      polar = (edge.start.polar * left + edge.end.polar * done) / steps_per_edge
+      _ = cells.add(cell_of(Point { dispersion, polar, hydrogen: side - dispersion - polar }))
+    }
+  }
+
+  cells
+}
