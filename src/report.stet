@@ -46,7 +46,7 @@ fn summary_of(tally: Tally, margin: Length, plan: Plan) -> Text {
     (tally.within_margin, "in the varnish region, but within {short(margin)} of the paint region"),
     (tally.qualified, "in the varnish region, and more than {short(margin)} from the paint region"),
   ]
-  rows = counts.map(((count, meaning)) => ["", "{count}", meaning].list())
+  rows = counts.map(((count, meaning)) => ["", count.with_commas(), meaning].list())
   "Tried {tried} of up to {solvents}, in steps of {plan.step}%:\n"
     + unicode.format_table(rows, [:left, :right])
 }
@@ -55,7 +55,7 @@ fn heading_of(ladder: Ladder) -> Text {
   heading = "Candidates for trial patches, most clearance first"
   shown = ladder.candidates.size
   if shown == ladder.tally.qualified { return "{heading}:" }
-  "{heading} ({shown} of {ladder.tally.qualified}; --top shows more):"
+  "{heading} ({shown.with_commas()} of {ladder.tally.qualified.with_commas()}; --top shows more):"
 }
 
 fn candidate_table(study: Study, ladder: Ladder, edit plot: Plot) -> Text {
