@@ -13,3 +13,12 @@
 4. The mixtures with the most clearance come first, and a clearance is never overstated.
 5. I'm told that nothing qualifies only when no blend that was tried does, and my margin is never changed.
 6. Figures or outlines that make no sense are refused, and never guessed at.
+
+## Other rules
+- Ties in clearance go to the blend with fewer solvents, then to the solvents that come first in the input, then to the one with less of its first solvent, and then of its second.
+- A recipe names its solvents in the input's order. Neat solvents count as blends.
+- Shares in the tables are rounded to the nearest hundredth, so a row may not total 100. Decisions use the exact values.
+- Two solvents can't have the same name, ignoring case, and a section can't appear twice. An option can't be given twice.
+- A corner that repeats the one before it, or a last corner that repeats the first, is ignored.
+- On the plot, ranks 1 to 9 are digits and later ones are `*`. The first 25 solvents are letters, skipping X, and later ones are `@`. A cell shows its best candidate, or else its first solvent.
+- A cell is shaded as part of a region if the outline passes through it, so regions look a little larger than they are. The list doesn't depend on the plot.
