@@ -17,7 +17,6 @@ proof fn clearance_decides(point: Point, paint: Region, clearance: Distance, mar
       (if is_wider { is_clear }) and (if is_clear and excess == 0 { is_wider })
     }
   } by {
-    prove teas.excess(point, paint.edge(index), place, clearance) >= 0
     compare_at(point, paint.edge(index), place, clearance, ticks)
   }
 }

@@ -18,18 +18,12 @@ proof fn ruler_is_parabola(point: Point, edge: Edge, place: Fraction) {
   )
 }
 
-proof fn lowest_at_start(to_start: Int, along: Int, length: Int, place: Fraction) {
-  require along <= 0, length >= 0
-  claim parabola(to_start, along, length, place) >= 4 * place.whole * place.whole * to_start
-}
-
 proof fn lowest_at_end(to_start: Int, along: Int, length: Int, place: Fraction) {
   require along >= 2 * length, length >= 0
   claim parabola(to_start, along, length, place)
     >= 4 * place.whole * place.whole * (to_start - along + length)
 
-  mul_monotonic(2 * length, along, place.whole)
-  mul_monotonic(place.part, place.whole, length)
+  // The two sides differ by four times this product.
   mul_nonnegative(
     place.whole - place.part,
     place.whole * along - (place.whole + place.part) * length,
@@ -56,7 +50,6 @@ proof fn start_is_nearest(point: Point, edge: Edge, distance: Distance) {
   prove length >= 0
   prove every place: Fraction { excess(point, edge, place, distance) >= 0 } by {
     ruler_is_parabola(point, edge, place)
-    lowest_at_start(to_start, along, length, place)
   }
 
   prove excess(point, edge, Fraction { part: 0, whole: 1 }, distance) == 0
@@ -73,7 +66,6 @@ proof fn end_is_nearest(point: Point, edge: Edge, distance: Distance) {
   claim is_nearest(point, edge, distance)
 
   prove length >= 0
-  prove distance.numerator == to_start - along + length
   prove every place: Fraction { excess(point, edge, place, distance) >= 0 } by {
     ruler_is_parabola(point, edge, place)
     lowest_at_end(to_start, along, length, place)
@@ -100,10 +92,7 @@ proof fn foot_is_nearest(point: Point, edge: Edge, distance: Distance) {
   }
 
   spec foot = Fraction { part: along, whole: 2 * length }
-  prove excess(point, edge, foot, distance) == 0 by {
-    ruler_is_parabola(point, edge, foot)
-    completed_square(to_start, along, length, foot)
-  }
+  prove excess(point, edge, foot, distance) == 0 by { ruler_is_parabola(point, edge, foot) }
 }
 
 // If a / b >= c / d and c / d >= e / f, then a / b >= e / f, and strictly if the second step is.
@@ -118,7 +107,6 @@ pub proof fn shorter_is_no_nearer(point: Point, edge: Edge, far: Distance, near:
   claim is_no_nearer(point, edge, near)
 
   prove every place: Fraction { excess(point, edge, place, near) >= 0 } by {
-    prove excess(point, edge, place, far) >= 0
     fractions_chain(
       ruler(point, edge, place),
       4 * place.whole * place.whole,
