@@ -40,7 +40,7 @@ Name a file, or send it to standard input. It has three sections, in any order:
     26  50  24
     32  20  48
 
-A line's three shares have up to two decimal places, and total exactly 100. A region is three or more corners, in order around its outline. It may be concave, but may not cross or touch itself. A line that begins with `#` is a comment.
+A line's three shares have up to two decimal places, and total exactly 100. A region is three or more corners, in order around its outline. It may be concave, but may not cross or touch itself. A `#` begins a comment, which runs to the end of its line.
 
 ## What's proved
 For any solvents, regions and margin, these hold of the list that the search returns:

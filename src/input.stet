@@ -82,8 +82,9 @@ fn Draft.read_line(edit self, bytes: [u8]) {
   text = bytes.utf8() else fail Problem.not_utf8
 
   // Files may have been joined, so a byte-order mark can begin any line.
-  line = text.trim_prefix("\u{feff}").trim()
-  if line.is_empty() or line.starts_with("#") { return }
+  (before_comment, _) = text.trim_prefix("\u{feff}").cut('#')
+  line = before_comment.trim()
+  if line.is_empty() { return }
   if line.starts_with("[") and line.ends_with("]") { return @open_section(line) }
 
   words = line.words().list()

@@ -10,14 +10,20 @@ fn complaint(contents: [u8]) -> Text {
 test "names may have spaces and digits, and layout doesn't matter" {
   study = parse(
     regions
-      + "\u{feff} [Solvents]\r\n\n # a note\r\nShellsol  D 40\t97.5 1.25 1.25\r\n[x] #2 0 0 100"
+      + "\u{feff} [Solvents]\r\n\n # a note\r\nShellsol  D 40\t97.5 1.25 1.25\r\n[x] 2 0 0 100"
   )
   expect study.solvents == [
     Solvent { name: "Shellsol D 40", shares: shares(1.25, 1.25) },
-    Solvent { name: "[x] #2", shares: shares(0, 100) },
+    Solvent { name: "[x] 2", shares: shares(0, 100) },
   ]
   expect study.varnish.corners == [at(0, 0), at(50, 0), at(0, 50)]
   expect study.paint.corners == [at(100, 0), at(80, 0), at(80, 20)]
+}
+
+test "figures in a comment are never taken for a solvent's" {
+  expect parse(regions + "[solvents] # mine\nEthanol 36 18 46 # was 35 19 46").solvents
+    == [Solvent { name: "Ethanol", shares: shares(18, 46) }]
+  expect parse(regions + "[solvents]\nBlend #2 36 18 46") fails :on_line(10, :not_a_solvent)
 }
 
 test "a mistake in a line is reported with its number" {
