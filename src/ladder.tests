@@ -51,6 +51,27 @@ test "ties go to fewer ingredients, and then to the solvent that's listed first"
   expect ladder.candidates.map(each => recipe_of(each.blend, 3)) == in_order.first_items(limit)
 }
 
+test "a tie between ratios goes to less of the first solvent, and then of the second" {
+  study = study_of([shares(20, 20), shares(20, 20), shares(20, 20)])
+  limit = each(4..=15)
+  ladder = search(study, 5, Plan { step: 25, max_ingredients: 3 }, limit)
+  after_the_neat: List<List<Int>> = [
+    [25, 75, 0],
+    [50, 50, 0],
+    [75, 25, 0],
+    [25, 0, 75],
+    [50, 0, 50],
+    [75, 0, 25],
+    [0, 25, 75],
+    [0, 50, 50],
+    [0, 75, 25],
+    [25, 25, 50],
+    [25, 50, 25],
+    [50, 25, 25],
+  ]
+  expect ladder.candidates[3..].map(each => recipe_of(each.blend, 3)) == after_the_neat[..limit - 3]
+}
+
 test "the margin isn't relaxed when nothing qualifies" {
   ladder = search(study_of([shares(20, 10)]), 30, Plan { step: 10, max_ingredients: 3 }, 10)
   expect ladder == Ladder { candidates: [], tally: Tally { within_margin: 1 } }
@@ -99,4 +120,63 @@ test "the ladder is the best of what the paper model accepts" (
     expect candidate.point == average(recipe_of(candidate.blend, 4), study.solvents)
     expect (length_of(candidate.clearance) - clearances[rank]).abs() < 0.000_001
   }
+}
+
+// The order that NOTES.md gives for ties.
+fn tie_key(recipe: [Int]) -> (Int, List<Int>, List<Int>) {
+  var used = List<Int>()
+  for solvent, percent in recipe {
+    if percent > 0 { used.push(solvent) }
+  }
+
+  (used.size, used, recipe.filter(percent => percent > 0))
+}
+
+// A plain search, which keeps every recipe and sorts once. It trusts `judge`.
+fn check_against_plain_search(study: Study, margin: Length, plan: Plan, limit: Limit) {
+  count = study.solvents.size
+  verdicts = all_recipes(count, plan.step, plan.max_ingredients)
+    .sorted_by(recipe => tie_key(recipe))
+    .map(recipe => (recipe, study.judge(average(recipe, study.solvents), margin)))
+  var best = List<(List<Int>, Distance)>()
+  for (recipe, verdict) in verdicts {
+    if verdict is :qualifies(clearance) { best.push((recipe, clearance)) }
+  }
+
+  best.sort_with((a, b) => a.1.exceeds(b.1))
+  ladder = search(study, margin, plan, limit)
+  expect ladder.candidates.map(each => (recipe_of(each.blend, count), each.clearance))
+    == best.first_items(limit)
+  expect ladder.tally == Tally {
+    outside_varnish: verdicts.count(each => each.1 is :outside_varnish),
+    in_paint: verdicts.count(each => each.1 is :in_paint),
+    within_margin: verdicts.count(each => each.1 is :within_margin),
+    qualified: best.size,
+  }
+}
+
+type SmallShelf = List<Coarse> where it.size <= 5
+type CoarseStep = blends.Step where it >= 10
+
+test "the ladder is the top of a plain search's, ties and counts included" (
+  figures: SmallShelf,
+  paint: [Coarse; 3],
+  margin: SmallMargin,
+  step: CoarseStep,
+  max_ingredients: blends.Ingredients,
+  limit: SmallLimit,
+) {
+  study = Study {
+    solvents: figures.map(each => Solvent { name: "any", shares: each.shares() }),
+    varnish: outline([(0, 0), (90, 0), (0, 90)]),
+    paint: untangled(paint.map(each => each.point())),
+  }
+
+  check_against_plain_search(study, teas.Figure(margin), Plan { step, max_ingredients }, limit)
+}
+
+// Clearances here fall on a few lines, so hundreds of blends tie across each trimming of the list.
+test "so it is in the finer steps" {
+  study = study_of([shares(20, 48), shares(20, 0), shares(20, 24)])
+  check_against_plain_search(study, 5, Plan { step: each(1, 2, 4, 5), max_ingredients: 3 }, 60)
 }
