@@ -1,6 +1,6 @@
 // Short ways to write test data, and a floating-point model of the triangle that shares no code
 // with the program.
-import ./blends { Blend }
+import ./blends { Blend, Solvent }
 import ./region { Region }
 import ./teas { Figure, Point, Share, Shares }
 
@@ -130,3 +130,15 @@ pub fn recipe_of(blend: Blend, solvent_count: Size) -> List<Int> {
   for part in blend.parts { recipe[part.solvent] += part.percent }
   recipe
 }
+
+pub fn average(recipe: [Int], solvents: [Solvent]) -> Point {
+  var polar = 0, hydrogen = 0
+  for index, percent in recipe {
+    polar += solvents[index].shares.point().polar * percent / 100
+    hydrogen += solvents[index].shares.point().hydrogen * percent / 100
+  }
+
+  Point { dispersion: 1_000_000 - polar - hydrogen, polar, hydrogen }
+}
+
+pub type SmallLimit = Int where 1 <= it <= 40

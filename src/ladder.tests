@@ -1,6 +1,6 @@
 import ./helpers {
-  Coarse, all_recipes, at, is_enclosed, length_of, measure_to_outline, outline, recipe_of, shares,
-  untangled,
+  Coarse, SmallLimit, all_recipes, at, average, is_enclosed, length_of, measure_to_outline, outline,
+  recipe_of, shares, untangled,
 }
 import ./teas { Shares }
 
@@ -77,18 +77,7 @@ test "the margin isn't relaxed when nothing qualifies" {
   expect ladder == Ladder { candidates: [], tally: Tally { within_margin: 1 } }
 }
 
-fn average(recipe: [Int], solvents: [Solvent]) -> Point {
-  var polar = 0, hydrogen = 0
-  for index, percent in recipe {
-    polar += solvents[index].shares.point().polar * percent / 100
-    hydrogen += solvents[index].shares.point().hydrogen * percent / 100
-  }
-
-  Point { dispersion: 1_000_000 - polar - hydrogen, polar, hydrogen }
-}
-
 type SmallMargin = Int where 0 <= it <= 12
-type SmallLimit = Int where 1 <= it <= 40
 
 test "the ladder is the best of what the paper model accepts" (
   figures: [Coarse; 4],

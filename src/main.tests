@@ -1,5 +1,10 @@
 // These tests run the real main on a simulated machine.
 import server/scenarios { CommandResult, run_command, start_command }
+import ./helpers {
+  Cuts, SmallLimit, all_recipes, at, average, is_enclosed, measure_to_outline, untangled,
+}
+import ./blends { Solvent }
+import ./teas { Point }
 
 // Every blend has a polar share of 20, and its clearance is 40 less its hydrogen share.
 const study = """
@@ -71,6 +76,16 @@ test "a list that was cut short says so" with scenarios {
   })
 }
 
+// The average is 60.265, 20.0025 and 19.7325, and the clearance is 20.26625.
+test "a recipe of three is in the input's order, and its figures are rounded" with scenarios {
+  with_tool(() => {
+    shelf = "Zinc 100 0 0\nAlum 19.99 80.01 0\nMica oil 21.07 0 78.93"
+    three = study.replace("Mild 80 20 0\nHarsh 32 20 48", shelf)
+    expect findings("--margin 5 --step 25", three)
+      .ends_with("20.26  60.27  20.00  19.73  50% Zinc + 25% Alum + 25% Mica oil")
+  })
+}
+
 test "the plot has the candidates' marks, and a solvent under one takes its mark" with scenarios {
   with_tool(() => {
     with_neat = study.replace("Mild 80 20 0", "Mild 70 20 10")
@@ -131,5 +146,117 @@ test "a reader that goes away ends the tool with 141" with scenarios {
     process = start_command("in --margin 5")
     process.close_output()
     expect process.wait_for_exit(1m) == 141
+  })
+}
+
+// A row of the list, as it was printed. The recipe has a percentage for each solvent.
+data Row { rank: Int, clearance: F64, shares: List<F64>, recipe: List<Int> }
+
+fn read_figure(word: Str) -> F64 { word.to_float() else panic("{word} isn't a number") }
+
+fn read_row(line: Str, solvents: [Solvent]) -> Row {
+  words = line.words().list()
+  var recipe = List.filled(solvents.size, 0)
+  for part in words[6..].join(" ").split_text(" + ") {
+    (percent, some(name)) = part.cut_text("% ") else panic("{part} isn't an ingredient")
+    index = solvents.find_where(each => each.name == name) else panic("there's no {name}")
+    recipe[index] += percent.to_int() else panic("{percent} isn't a percentage")
+  }
+
+  Row {
+    rank: words[0].to_int() else panic("a row begins with its rank"),
+    clearance: read_figure(words[2]),
+    shares: words[3..6].map(word => read_figure(word)),
+    recipe,
+  }
+}
+
+fn read_rows(report: Str, solvents: [Solvent]) -> List<Row> {
+  (_, some(rows)) = report.cut_text("By volume\n") else return []
+  rows.lines().map(line => read_row(line, solvents))
+}
+
+// What a conservator could work out with a ruler, from the input alone.
+data Paper { solvents: List<Solvent>, varnish: List<Point>, paint: List<Point>, margin: Length }
+
+const float_error = 0.000_000_001
+
+fn Paper.input(self) -> Text {
+  solvents = @solvents.map(each => {
+    "{each.name} {each.shares.dispersion} {each.shares.polar} {each.shares.hydrogen}\n"
+  })
+
+  varnish = @varnish.map(corner => "{corner}\n")
+  paint = @paint.map(corner => "{corner}\n")
+  "[solvents]\n{solvents.join("")}[varnish]\n{varnish.join("")}[paint]\n{paint.join("")}"
+}
+
+// This is none if the recipe doesn't qualify.
+fn Paper.clearance(self, recipe: [Int]) -> F64? {
+  point = average(recipe, @solvents)
+  if not is_enclosed(point, @varnish) or is_enclosed(point, @paint) { return none }
+  clearance = measure_to_outline(point, @paint)
+  if clearance > F64(@margin) + float_error { clearance } else { none }
+}
+
+fn Paper.check(self, step: Step, ingredients: Ingredients, top: Limit) {
+  options = "--margin {@margin} --step {step} --ingredients {ingredients} --top {top}"
+  report = findings(options, @input())
+  rows = read_rows(report, @solvents)
+  recipes = all_recipes(@solvents.size, step, ingredients)
+  best = recipes.filter_map(recipe => @clearance(recipe)).sorted_by(clearance => -clearance)
+  expect rows.size == min(best.size, top)
+  expect Set.of(rows.map(row => copy row.recipe)).size == rows.size
+  expect report.contains("No mixture qualifies") == best.is_empty()
+
+  for index, row in rows {
+    expect row.rank == index + 1 and recipes.has(row.recipe)
+    clearance = @clearance(row.recipe) else panic("{row.recipe} is listed, but doesn't qualify")
+    expect (clearance - best[index]).abs() < float_error
+    expect -float_error < clearance - row.clearance < 0.01 + float_error
+
+    point = average(row.recipe, @solvents)
+    for column, ticks in [point.dispersion, point.polar, point.hydrogen] {
+      expect (row.shares[column] - F64(ticks) / 10_000.0).abs() < 0.005 + float_error
+    }
+  }
+}
+
+type SmallMargin = Length where it <= 12
+
+test "each printed row is true of its printed recipe, and no better one is left out" (
+  figures: [Cuts; 4],
+  varnish: [Cuts; 3],
+  paint: [Cuts; 2],
+  margin: SmallMargin,
+  ingredients: Ingredients,
+  top: SmallLimit,
+) with scenarios {
+  paper = Paper {
+    solvents: List.filled_by(4, n => Solvent { name: "No. {n}", shares: figures[n].shares() }),
+    varnish: untangled([at(0, 0), at(0, 70)] + varnish.map(each => each.point())).corners,
+    paint: untangled(paint.map(each => each.point())).corners,
+    margin,
+  }
+
+  with_tool(() => paper.check(20, ingredients, top))
+}
+
+test "so it is for every row of a long list, between two concave regions" with scenarios {
+  paper = Paper {
+    solvents: [
+      Solvent { name: "White spirit", shares: helpers.shares(4.07, 6.01) },
+      Solvent { name: "Acetone", shares: helpers.shares(32.33, 20.99) },
+      Solvent { name: "Ethanol", shares: helpers.shares(18.45, 45.51) },
+    ],
+    varnish: [at(5, 5), at(35, 10), at(30, 45), at(15, 18), at(10, 40)],
+    paint: [at(20, 25), at(40, 15), at(28, 28), at(30, 50)],
+    margin: 1.25,
+  }
+
+  with_tool(() => {
+    paper.check(5, 3, 1000)
+    rows = read_rows(findings("--margin 1.25 --step 5 --top 1000", paper.input()), paper.solvents)
+    expect rows.count(row => not row.recipe.has(0)) > 50
   })
 }
