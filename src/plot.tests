@@ -17,6 +17,37 @@ test "each attraction has its corner" {
   expect lines.all(line => line.size <= 80)
 }
 
+// An empty triangle, with a star at one point.
+fn starred(point: Point) -> Text {
+  var plot = Plot { shades: Map(), marks: Map() }
+  _ = plot.mark(point, '*')
+  plot.draw()
+}
+
+test "each number on a sloping side is the share of the point beside it" {
+  share = each(0..=10) * 10
+  expect starred(at(teas.Figure(share), 0)).contains("*\\ {share}\n")
+  on_the_left = starred(at(teas.Figure(100 - share), teas.Figure(share)))
+  expect on_the_left.lines().any(line => line.trim_start().starts_with("{share} /*"))
+}
+
+test "each number on the base is the share of the point above its tick" {
+  share = each(0..=10) * 10
+  drawing = starred(at(0, teas.Figure(100 - share)))
+  [.., base, ticks, numbers, _] = drawing.lines() else panic("the drawing is too short")
+  column = base.find('*') else panic("the star isn't on the base")
+  expect ticks[column] == '+' and ticks.count("+") == 11
+  expect numbers[..column + 1].ends_with(" {share}")
+}
+
+test "the sides have no other numbers, and each is named for its attraction" {
+  drawing = starred(at(30, 30))
+  lines = drawing.lines()
+  expect drawing.words().filter(word => word.to_int() is not none).size == 33
+  expect lines[14].words().list() == ["hydrogen", "bonding", "/", "\\", "polar"]
+  expect lines[33].trim() == "dispersion"
+}
+
 test "the regions, their overlap and the margin are shaded" {
   plot = sample()
   points = [at(10, 10), at(23, 20), at(33, 12), at(50, 30), at(10, 80)]
@@ -36,9 +67,7 @@ test "the first mark in a cell stays, and stands for the later ones" {
 }
 
 test "every point is drawn, within a cell of where it is on paper" (cuts: Cuts) {
-  var plot = Plot { shades: Map(), marks: Map() }
-  _ = plot.mark(cuts.point(), '*')
-  drawing = plot.draw()
+  drawing = starred(cuts.point())
   lines = drawing.lines()
   line = lines.find_where(each => each.has('*')) else panic("the mark is missing")
   column = lines[line].find('*') else panic("it was just found")
