@@ -1,5 +1,6 @@
 // Draws the triangle in characters: polar at the top, hydrogen bonding at the bottom left and
 // dispersion at the bottom right.
+import arrays
 import ./ladder { Study }
 import ./region { Region }
 import ./teas { Distance, Length, Point, side }
@@ -98,10 +99,15 @@ fn nearest(numerator: Int, denominator: Int) -> Int {
   (2 * numerator + denominator) / (2 * denominator)
 }
 
-// Rounding the row can leave a point beside the triangle's sloping side, so it's moved back in.
+// Twice a point's distance from the triangle's left corner, as measured along the base.
+fn doubled_across(point: Point) -> Int { 2 * point.dispersion + point.polar }
+
 fn cell_of(point: Point) -> Cell {
-  row = nearest(point.polar * height, side)
-  column = nearest((2 * point.dispersion + point.polar) * width, 2 * side)
+  cell_at(nearest(point.polar * height, side), nearest(doubled_across(point) * width, 2 * side))
+}
+
+// Rounding the row can leave a point beside the triangle's sloping side, so it's moved back in.
+fn cell_at(row: Int, column: Int) -> Cell {
   Cell { row, column: column.clamp(first_column(row), last_column(row)) }
 }
 
@@ -112,20 +118,39 @@ fn center_of(cell: Cell) -> Point {
   Point { dispersion, polar, hydrogen: side - polar - dispersion }
 }
 
-// No edge is longer than a side, so these steps are under a cell apart.
-const steps_per_edge = 2 * width
-
 fn outline_cells(region: Region) -> Set<Cell> {
   var cells = Set<Cell>()
   for index in 0..region.corners.size {
     edge = region.edge(index)
-    for done in 0..steps_per_edge {
-      left = steps_per_edge - done
-      dispersion = (edge.start.dispersion * left + edge.end.dispersion * done) / steps_per_edge
-      polar = (edge.start.polar * left + edge.end.polar * done) / steps_per_edge
-      _ = cells.add(cell_of(Point { dispersion, polar, hydrogen: side - dispersion - polar }))
+    (low, high) = if edge.start.polar <= edge.end.polar {
+      (edge.start, edge.end)
+    } else {
+      (edge.end, edge.start)
+    }
+
+    for row in cell_of(low).row..=cell_of(high).row {
+      (enters, leaves) = columns_in_row(low, high, row)
+      for column in min(enters, leaves)..=max(enters, leaves) {
+        _ = cells.add(cell_at(row, column))
+      }
     }
   }
 
   cells
+}
+
+// The columns at which an edge enters a row and leaves it, on its way up from `low` to `high`.
+fn columns_in_row(low: Point, high: Point, row: Int) -> (Int, Int) {
+  if low.polar == high.polar { return (cell_of(low).column, cell_of(high).column) }
+
+  // Heights are above `low`, and scaled so that the borders between rows are whole numbers.
+  rise = 2 * height * (high.polar - low.polar)
+  middle = 2 * (row * side - height * low.polar)
+  [enters, leaves] = arrays.map([middle - side, middle + side], border => {
+    climbed = border.clamp(0, rise)
+    across = doubled_across(low) * (rise - climbed) + doubled_across(high) * climbed
+    nearest(across * width, 2 * side * rise)
+  })
+
+  (enters, leaves)
 }

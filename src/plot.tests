@@ -1,4 +1,4 @@
-import ./helpers { Cuts, at, on_paper, outline }
+import ./helpers { Cuts, Spot, at, on_paper, outline, untangled }
 
 fn plot_with_paint(paint: Region, margin: Length) -> Plot {
   Plot(Study { solvents: [], varnish: outline([(0, 0), (50, 0), (0, 50)]), paint }, margin)
@@ -74,4 +74,49 @@ test "every point is drawn, within a cell of where it is on paper" (cuts: Cuts) 
   spot = on_paper(cuts.point())
   expect (F64(column - 5) - spot.x * 0.7).abs() <= 1.1
   expect (F64(30 - line) - spot.y / 86.6025 * 30.0).abs() <= 0.501
+}
+
+// Whether the segment enters the cell's rectangle on paper, when that's grown on each side by
+// `slack`. A cell at the end of a row also stands for whatever is beyond it.
+fn enters_cell(start: Spot, end: Spot, cell: Cell, slack: F64) -> Bool {
+  row_height = 50.0 * F64(3).sqrt() / 30.0
+  bottom = (F64(cell.row) - 0.5) * row_height - slack
+  top = (F64(cell.row) + 0.5) * row_height + slack
+  is_first = cell.column == first_column(cell.row)
+  is_last = cell.column == last_column(cell.row)
+  left = if is_first { -1.0 } else { (F64(cell.column) - 0.5) / 0.7 - slack }
+  right = if is_last { 101.0 } else { (F64(cell.column) + 0.5) / 0.7 + slack }
+  sides = [(left, bottom), (left, top), (right, bottom), (right, top)].map(
+    ((x, y)) => (end.x - start.x) * (y - start.y) - (end.y - start.y) * (x - start.x)
+  )
+  max(start.x, end.x) >= left
+    and min(start.x, end.x) <= right
+    and max(start.y, end.y) >= bottom
+    and min(start.y, end.y) <= top
+    and sides.any(turn => turn >= 0.0)
+    and sides.any(turn => turn <= 0.0)
+}
+
+// Where the outline only touches a cell's border, either answer will do.
+fn check_outline_cells(region: Region) {
+  cells = outline_cells(region)
+  spots = region.corners.map(corner => on_paper(corner))
+  edges = List.filled_by(spots.size, n => (spots[n], spots[(n + 1) % spots.size]))
+  for row in 0..=height {
+    for column in first_column(row)..=last_column(row) {
+      cell = Cell { row, column }
+      slack = if cells.has(cell) { 0.000_000_001 } else { -0.000_000_001 }
+      expect cells.has(cell) == edges.any(((start, end)) => enters_cell(start, end, cell, slack))
+    }
+  }
+}
+
+test "a cell is shaded even if the outline only cuts its corner" {
+  region = outline([(5, 5), (61, 12), (23, 70)])
+  expect plot_with_paint(region, 0).symbol_at(Cell { row: 4, column: 60 }) == '#'
+  check_outline_cells(region)
+}
+
+test "an outline shades the cells that it passes through, and no others" (corners: [Cuts; 3]) {
+  check_outline_cells(untangled(corners.map(corner => corner.point())))
 }
