@@ -2,7 +2,7 @@
 part proofs/ladder
 
 import ./blends { Blend, Plan, Solvent }
-import ./region { Region, is_clearance }
+import ./region { Region, is_clearance, is_inside, is_outside }
 import ./teas { Distance, Fraction, Length, Point }
 
 // What the user knows about their solvents and the painting.
@@ -11,8 +11,8 @@ pub data Study { solvents: List<Solvent>, varnish: Region, paint: Region }
 pub type Verdict = outside_varnish | in_paint | within_margin | qualifies(clearance: Distance)
 
 pub fn Study.judge(self, point: Point, margin: Length) -> Verdict {
-  claim (result is :outside_varnish) == not @varnish.contains(point)
-  claim (result is :in_paint) == (@varnish.contains(point) and @paint.contains(point))
+  claim (result is :outside_varnish) == is_outside(point, @varnish)
+  claim (result is :in_paint) == (is_inside(point, @varnish) and is_inside(point, @paint))
   claim if result is :within_margin { not is_beyond(point, @paint, margin) }
   claim if result is :qualifies(clearance) {
     is_beyond(point, @paint, margin) and is_clearance(point, @paint, clearance)
@@ -39,8 +39,8 @@ pub data Candidate { blend: Blend, point: Point, clearance: Distance }
 
 pub spec fn is_sound(candidate: Candidate, study: Study, margin: Length) -> Bool {
   blends.is_average(candidate.point, candidate.blend, study.solvents)
-    and study.varnish.contains(candidate.point)
-    and not study.paint.contains(candidate.point)
+    and is_inside(candidate.point, study.varnish)
+    and is_outside(candidate.point, study.paint)
     and is_beyond(candidate.point, study.paint, margin)
     and is_clearance(candidate.point, study.paint, candidate.clearance)
 }

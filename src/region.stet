@@ -1,5 +1,7 @@
 // The part of the triangle in which a material dissolves.
-import ./teas { Distance, Edge, Point }
+part proofs/inside
+
+import ./teas { Distance, Edge, Fraction, Point }
 
 // A polygon, which includes its outline. It may be concave, and may go either way round.
 pub type Region { pub readonly corners: List<Point> } where corners.size >= 3
@@ -39,16 +41,76 @@ pub fn Region.edge(self, index: Int) -> Edge {
   Edge { start: @corners[index], end: @corners[next] }
 }
 
-// A ray from a point that's inside crosses the outline an odd number of times.
+// It looks along one ray, and any other would give the same answer.
 pub fn Region.contains(self, point: Point) -> Bool {
-  var is_inside = false
+  claim is_inside(point, self) == result
+  claim is_outside(point, self) == not result
+
+  var is_odd = false
   for index in 0..@corners.size {
+    invariant every done in 0..index { not is_on_edge(point, @edge(done)) }
+    invariant is_odd == (level_crossings(point, self, index) % 2 == 1)
+
     edge = @edge(index)
     if lies_on(point, edge) { return true }
-    if crosses_ray(edge, point) { is_inside = not is_inside }
+    if crosses_ray(edge, point) { is_odd = not is_odd }
   }
 
-  is_inside
+  proof every_ray_agrees(point, self)
+  is_odd
+}
+
+// The point is on the outline, or else every ray from it crosses the outline an odd number of
+// times.
+pub spec fn is_inside(point: Point, region: Region) -> Bool {
+  is_on_outline(point, region)
+    or every heading: Heading { crossings(point, heading, region) % 2 == 1 }
+}
+
+pub spec fn is_outside(point: Point, region: Region) -> Bool {
+  not is_on_outline(point, region)
+    and every heading: Heading { crossings(point, heading, region) % 2 == 0 }
+}
+
+spec fn is_on_outline(point: Point, region: Region) -> Bool {
+  any index in 0..region.corners.size { is_on_edge(point, region.edge(index)) }
+}
+
+spec fn is_on_edge(point: Point, edge: Edge) -> Bool {
+  any place: Fraction { is_at(point, edge, place) }
+}
+
+spec fn is_at(point: Point, edge: Edge, place: Fraction) -> Bool {
+  place.whole * (point.polar - edge.start.polar) == place.part * (edge.end.polar - edge.start.polar)
+    and place.whole * (point.hydrogen - edge.start.hydrogen)
+      == place.part * (edge.end.hydrogen - edge.start.hydrogen)
+}
+
+// Which way a ray runs, as the change in two of the shares.
+data Heading { polar: Int, hydrogen: Int } where polar != 0 or hydrogen != 0
+
+spec fn crossings(point: Point, heading: Heading, region: Region) -> Int {
+  range_list(0, region.corners.size).count(index => crosses(point, heading, region.edge(index)))
+}
+
+// The edge's ends are on opposite sides of the ray's line, and it passes that line ahead of the
+// point. A corner on the line counts as being to its right.
+spec fn crosses(point: Point, heading: Heading, edge: Edge) -> Bool {
+  start_left = left_of(point, heading, edge.start)
+  end_left = left_of(point, heading, edge.end)
+  passes_at = end_left.abs() * ahead_of(point, heading, edge.start)
+    + start_left.abs() * ahead_of(point, heading, edge.end)
+  (start_left > 0) != (end_left > 0) and passes_at > 0
+}
+
+spec fn left_of(point: Point, heading: Heading, corner: Point) -> Int {
+  heading.polar * (corner.hydrogen - point.hydrogen)
+    - heading.hydrogen * (corner.polar - point.polar)
+}
+
+spec fn ahead_of(point: Point, heading: Heading, corner: Point) -> Int {
+  heading.polar * (corner.polar - point.polar)
+    + heading.hydrogen * (corner.hydrogen - point.hydrogen)
 }
 
 pub fn Region.distance_to_outline(self, point: Point) -> Distance {
@@ -90,6 +152,9 @@ fn crosses_ray(edge: Edge, point: Point) -> Bool {
 }
 
 fn lies_on(point: Point, edge: Edge) -> Bool {
+  claim result == is_on_edge(point, edge)
+
+  proof on_edge_means(point, edge)
   edge.turn(point) == 0
     and is_between(point.polar, edge.start.polar, edge.end.polar)
     and is_between(point.hydrogen, edge.start.hydrogen, edge.end.hydrogen)
