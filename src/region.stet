@@ -1,35 +1,107 @@
 // The part of the triangle in which a material dissolves.
-part proofs/inside
+part proofs/inside, proofs/tangles
 
 import ./teas { Distance, Edge, Fraction, Point }
 
 // A polygon, which includes its outline. It may be concave, and may go either way round.
 pub type Region { pub readonly corners: List<Point> } where corners.size >= 3
+  claim is_untangled(@corners)
 
 // An outline that meets itself usually has its corners out of order, and would leave out part of
 // what the user meant.
 pub type Fault = too_few_corners | meets_itself(Edge, Edge)
 
 // A corner may repeat the one before it, and the last may repeat the first.
-pub fn Region.new(take corners: List<Point>) -> Region {
-  corners.dedup()
-  if corners.size > 1 and corners.last() == corners.first() { _ = corners.pop() }
-  if corners.size < 3 { fail Fault.too_few_corners }
+pub fn Region.new(corners: [Point]) -> Region {
+  claim if without_repeats(corners) returns kept {
+    if kept.size >= 3 and is_untangled(kept) { succeeds and result.corners == kept } else { fails }
+  }
 
-  region = Region { corners }
-  count = region.corners.size
+  distinct = without_repeats(corners)
+  if distinct.size < 3 { fail Fault.too_few_corners }
+  if find_tangle(distinct) is some((a, b)) { fail Fault.meets_itself(a, b) }
+  Region { corners: distinct }
+}
+
+fn without_repeats(corners: [Point]) -> List<Point> {
+  var kept = copy corners
+  kept.dedup()
+  if kept.size > 1 and kept.last() == kept.first() { _ = kept.pop() }
+  kept
+}
+
+fn find_tangle(corners: [Point]) -> (Edge, Edge)? {
+  require corners.size >= 3
+  claim (result is none) == is_untangled(corners)
+
+  count = corners.size
   for index in 0..count {
-    edge = region.edge(index)
-    next = region.edge((index + 1) % count)
-    if doubles_back(edge, next) { fail Fault.meets_itself(edge, next) }
+    invariant every done in 0..index { is_clear_of_later(corners, done) }
+
+    edge = edge_from(corners, index)
+    next = edge_from(corners, (index + 1) % count)
+    if doubles_back(edge, next) { return (edge, next) }
     for later in index + 2..count {
+      invariant every done in index + 2..later {
+        (index == 0 and done == count - 1) or are_apart(edge, side_of(corners, done))
+      }
+
       is_neighbor = index == 0 and later == count - 1
-      other = region.edge(later)
-      if not is_neighbor and meet(edge, other) { fail Fault.meets_itself(edge, other) }
+      other = edge_from(corners, later)
+      if not is_neighbor and meet(edge, other) { return (edge, other) }
     }
   }
 
-  region
+  none
+}
+
+// No two edges have a point in common, apart from the corner that joins one to the next.
+spec fn is_untangled(corners: [Point]) -> Bool {
+  every index in 0..corners.size { is_clear_of_later(corners, index) }
+}
+
+spec fn is_clear_of_later(corners: [Point], index: Int) -> Bool {
+  if not 0 <= index < corners.size { return false }
+  edge = side_of(corners, index)
+  only_join(edge, side_of(corners, (index + 1) % corners.size))
+    and every later in index + 2..corners.size {
+      (index == 0 and later == corners.size - 1) or are_apart(edge, side_of(corners, later))
+    }
+}
+
+spec fn side_of(corners: [Point], index: Int) -> Edge {
+  require 0 <= index < corners.size
+
+  Edge { start: corners[index], end: corners[(index + 1) % corners.size] }
+}
+
+spec fn are_apart(a: Edge, b: Edge) -> Bool {
+  every on_a: Fraction {
+    every on_b: Fraction { not coincide(a, on_a, b, on_b) }
+  }
+}
+
+spec fn only_join(edge: Edge, next: Edge) -> Bool {
+  every on_edge: Fraction {
+    every on_next: Fraction {
+      if coincide(edge, on_edge, next, on_next) {
+        on_edge.part == on_edge.whole and on_next.part == 0
+      }
+    }
+  }
+}
+
+// A place along one edge is the same point as a place along another.
+spec fn coincide(a: Edge, on_a: Fraction, b: Edge, on_b: Fraction) -> Bool {
+  on_b.whole * share_at(a.start.polar, a.end.polar, on_a)
+      == on_a.whole * share_at(b.start.polar, b.end.polar, on_b)
+    and on_b.whole * share_at(a.start.hydrogen, a.end.hydrogen, on_a)
+      == on_a.whole * share_at(b.start.hydrogen, b.end.hydrogen, on_b)
+}
+
+// The share at a place along an edge, times `place.whole`.
+spec fn share_at(at_start: Int, at_end: Int, place: Fraction) -> Int {
+  (place.whole - place.part) * at_start + place.part * at_end
 }
 
 // The edge that starts at this corner. The last one closes the outline.
@@ -37,8 +109,15 @@ pub fn Region.edge(self, index: Int) -> Edge {
   require 0 <= index < @corners.size
   claim result == Edge { start: @corners[index], end: @corners[(index + 1) % @corners.size] }
 
-  next = if index + 1 == @corners.size { 0 } else { index + 1 }
-  Edge { start: @corners[index], end: @corners[next] }
+  edge_from(@corners, index)
+}
+
+fn edge_from(corners: [Point], index: Int) -> Edge {
+  require 0 <= index < corners.size
+  claim result == side_of(corners, index)
+
+  next = if index + 1 == corners.size { 0 } else { index + 1 }
+  Edge { start: corners[index], end: corners[next] }
 }
 
 // It looks along one ray, and any other would give the same answer.
@@ -163,10 +242,17 @@ fn lies_on(point: Point, edge: Edge) -> Bool {
 fn is_between(value: Int, a: Int, b: Int) -> Bool { min(a, b) <= value <= max(a, b) }
 
 fn doubles_back(edge: Edge, next: Edge) -> Bool {
+  require edge.end == next.start
+  claim result == not only_join(edge, next)
+
+  proof joining_means(edge, next)
   lies_on(next.end, edge) or lies_on(edge.start, next)
 }
 
 fn meet(a: Edge, b: Edge) -> Bool {
+  claim result == not are_apart(a, b)
+
+  proof meeting_means(a, b)
   (straddles(a, b) and straddles(b, a)) or has_end_on(a, b) or has_end_on(b, a)
 }
 
