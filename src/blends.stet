@@ -43,49 +43,99 @@ pub spec fn is_average(point: Point, blend: Blend, solvents: [Solvent]) -> Bool 
       == blend.parts.sum(part => part.percent * solvents[part.solvent].shares.hydrogen.units)
 }
 
-// Visits each blend of the plan once: the neat solvents, then the pairs, then the triples.
-pub fn Plan.each_blend(self, solvent_count: Size, visit: fn(Blend)) {
-  for solvent in 0..solvent_count { visit(Blend { parts: [Part { solvent, percent: 100 }] }) }
-  if @max_ingredients >= 2 { each_pair(solvent_count, @step, visit) }
-  if @max_ingredients >= 3 { each_triple(solvent_count, @step, visit) }
+// A blend names each of its solvents once, in the input's order, and has whole steps of each.
+pub spec fn Plan.includes(self, blend: Blend, solvent_count: Size) -> Bool {
+  blend.parts.size <= @max_ingredients
+    and (every part in blend.parts { part.solvent < solvent_count and part.percent % @step == 0 })
+    and every index in 1..blend.parts.size {
+      blend.parts[index - 1].solvent < blend.parts[index].solvent
+    }
 }
 
-fn each_pair(solvent_count: Size, step: Step, visit: fn(Blend)) {
-  for first in 0..solvent_count {
-    for second in first + 1..solvent_count {
-      for percent in step..100 by step {
-        visit(Blend {
-          parts: [
-            Part { solvent: first, percent },
-            Part { solvent: second, percent: 100 - percent },
-          ],
-        })
-      }
-    }
+// The order in which blends are tried, which also settles ties: by the number of solvents, then by
+// which they are, then by how much there is of each.
+pub spec fn precedes(a: Blend, b: Blend) -> Bool { order_key(a) < order_key(b) }
+
+spec fn order_key(blend: Blend) -> (Int, Int, Int, Int, Int, Int) {
+  match blend.parts {
+    [a] => (1, a.solvent, 0, 0, 0, 0)
+    [a, b] => (2, a.solvent, b.solvent, 0, a.percent, 0)
+    [a, b, c] => (3, a.solvent, b.solvent, c.solvent, a.percent, b.percent)
+    else => (4, 0, 0, 0, 0, 0)
   }
 }
 
-fn each_triple(solvent_count: Size, step: Step, visit: fn(Blend)) {
-  for first in 0..solvent_count {
-    for second in first + 1..solvent_count {
-      for third in second + 1..solvent_count {
-        each_mix_of_three(first, second, third, step, visit)
-      }
+pub fn Plan.first_blend(self, solvent_count: Size) -> Blend? {
+  claim if result is some(first) { @includes(first, solvent_count) }
+  claim every other: Blend {
+    if @includes(other, solvent_count) { result is some(first) and not precedes(other, first) }
+  }
+
+  neat(0, solvent_count)
+}
+
+// The plan's next blend. Starting from the first, this reaches each of them once.
+pub fn Plan.blend_after(self, blend: Blend, solvent_count: Size) -> Blend? {
+  proved require @includes(blend, solvent_count)
+  claim if result is some(next) { @includes(next, solvent_count) and precedes(blend, next) }
+  claim every other: Blend {
+    if @includes(other, solvent_count) and precedes(blend, other) {
+      result is some(next) and not precedes(other, next)
     }
+  }
+
+  match blend.parts {
+    [a] => neat(a.solvent + 1, solvent_count) else @first_pair(0, 1, solvent_count)
+    [a, b] if b.percent > @step => pair(a.solvent, a.percent + @step, b.solvent)
+    [a, b] => @first_pair(a.solvent, b.solvent + 1, solvent_count)
+      else @first_pair(a.solvent + 1, a.solvent + 2, solvent_count)
+      else @first_triple(0, 1, 2, solvent_count)
+    [a, b, c] if c.percent > @step =>
+      triple(a.solvent, a.percent, b.solvent, b.percent + @step, c.solvent)
+    [a, b, c] if b.percent > @step =>
+      triple(a.solvent, a.percent + @step, b.solvent, @step, c.solvent)
+    [a, b, c] => @first_triple(a.solvent, b.solvent, c.solvent + 1, solvent_count)
+      else @first_triple(a.solvent, b.solvent + 1, b.solvent + 2, solvent_count)
+      else @first_triple(a.solvent + 1, a.solvent + 2, a.solvent + 3, solvent_count)
+    else => panic("a plan's blends have one to three solvents")
   }
 }
 
-fn each_mix_of_three(first: Size, second: Size, third: Size, step: Step, visit: fn(Blend)) {
-  for first_percent in step..100 by step {
-    rest = 100 - first_percent
-    for second_percent in step..rest by step {
-      visit(Blend {
-        parts: [
-          Part { solvent: first, percent: first_percent },
-          Part { solvent: second, percent: second_percent },
-          Part { solvent: third, percent: rest - second_percent },
-        ],
-      })
-    }
+fn neat(solvent: Int, solvent_count: Size) -> Blend? {
+  if solvent >= solvent_count { return none }
+  Blend { parts: [Part { solvent, percent: 100 }] }
+}
+
+// The first blend of these two solvents, if the plan has any.
+fn Plan.first_pair(self, first: Int, second: Int, solvent_count: Size) -> Blend? {
+  if second >= solvent_count or @max_ingredients < 2 or 2 * @step > 100 { return none }
+  pair(first, @step, second)
+}
+
+fn Plan.first_triple(self, first: Int, second: Int, third: Int, solvent_count: Size) -> Blend? {
+  if third >= solvent_count or @max_ingredients < 3 or 3 * @step > 100 { return none }
+  triple(first, @step, second, @step, third)
+}
+
+// The last solvent makes up the rest.
+fn pair(first: Size, percent: Percent, second: Size) -> Blend {
+  Blend {
+    parts: [Part { solvent: first, percent }, Part { solvent: second, percent: 100 - percent }],
+  }
+}
+
+fn triple(
+  first: Size,
+  first_percent: Percent,
+  second: Size,
+  second_percent: Percent,
+  third: Size,
+) -> Blend {
+  Blend {
+    parts: [
+      Part { solvent: first, percent: first_percent },
+      Part { solvent: second, percent: second_percent },
+      Part { solvent: third, percent: 100 - first_percent - second_percent },
+    ],
   }
 }

@@ -8,12 +8,6 @@ fn shelf() -> List<Solvent> {
   ]
 }
 
-fn pair(first: Size, percent: Percent, second: Size) -> Blend {
-  Blend {
-    parts: [Part { solvent: first, percent }, Part { solvent: second, percent: 100 - percent }],
-  }
-}
-
 test "a mixture sits at the volume-weighted average, with no rounding" {
   expect pair(0, 75, 1).position(shelf()) == at(7.5, 16)
   expect pair(0, 99, 2).position(shelf())
@@ -22,10 +16,12 @@ test "a mixture sits at the volume-weighted average, with no rounding" {
 
 fn check_plan(solvent_count: Size, plan: Plan) {
   var recipes = List<List<Int>>(), sizes = List<Int>()
-  plan.each_blend(solvent_count, blend => {
+  var next = plan.first_blend(solvent_count)
+  while next is some(blend) {
     recipes.push(recipe_of(blend, solvent_count))
     sizes.push(blend.parts.size)
-  })
+    next = plan.blend_after(blend, solvent_count)
+  }
 
   expect recipes.sorted() == all_recipes(solvent_count, plan.step, plan.max_ingredients).sorted()
   expect sizes.is_sorted()

@@ -74,10 +74,13 @@ pub fn search(study: Study, margin: Length, plan: Plan, limit: Limit) -> Ladder 
   claim result.candidates.size == min(result.tally.qualified, limit)
 
   var candidates = List<Candidate>(), tally = Tally {}
-  plan.each_blend(study.solvents.size, blend => {
+  var next = plan.first_blend(study.solvents.size)
+  while take next is some(blend) {
+    invariant if next is some(coming) { plan.includes(coming, study.solvents.size) }
     invariant every candidate in candidates { is_sound(candidate, study, margin) }
     invariant min(tally.qualified, limit) <= candidates.size <= tally.qualified
 
+    next = plan.blend_after(blend, study.solvents.size)
     point = blend.position(study.solvents)
     match study.judge(point, margin) {
       :outside_varnish => tally.outside_varnish += 1
@@ -91,7 +94,7 @@ pub fn search(study: Study, margin: Length, plan: Plan, limit: Limit) -> Ladder 
         if candidates.size / 2 >= limit { keep_best(edit candidates, limit) }
       }
     }
-  })
+  }
 
   keep_best(edit candidates, limit)
   Ladder { candidates, tally }
