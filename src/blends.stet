@@ -65,6 +65,11 @@ spec fn order_key(blend: Blend) -> (Int, Int, Int, Int, Int, Int) {
   }
 }
 
+pub proof fn order_is_total(plan: Plan, solvent_count: Size, a: Blend, b: Blend) {
+  require plan.includes(a, solvent_count), plan.includes(b, solvent_count)
+  claim a == b or precedes(a, b) or precedes(b, a)
+}
+
 pub fn Plan.first_blend(self, solvent_count: Size) -> Blend? {
   claim if result is some(first) { @includes(first, solvent_count) }
   claim every other: Blend {

@@ -1,9 +1,9 @@
 // Decides which blends are worth a trial patch, and in what order.
-part proofs/ladder
+part proofs/ladder, proofs/search
 
-import ./blends { Blend, Plan, Solvent }
+import ./blends { Blend, Plan, Solvent, precedes }
 import ./region { Region, is_clearance, is_inside, is_outside }
-import ./teas { Distance, Fraction, Length, Point }
+import ./teas { Distance, Fraction, Length, Point, is_farther }
 
 // What the user knows about their solvents and the painting.
 pub data Study { solvents: List<Solvent>, varnish: Region, paint: Region }
@@ -45,12 +45,15 @@ pub spec fn is_sound(candidate: Candidate, study: Study, margin: Length) -> Bool
     and is_clearance(candidate.point, study.paint, candidate.clearance)
 }
 
+// More clearance comes first, and a tie goes to the blend that's tried first.
+pub spec fn outranks(a: Candidate, b: Candidate) -> Bool {
+  is_farther(a.clearance, b.clearance)
+    or (not is_farther(b.clearance, a.clearance) and precedes(a.blend, b.blend))
+}
+
 pub spec fn is_ranked(candidates: [Candidate]) -> Bool {
   every later in 0..candidates.size {
-    every earlier in 0..later {
-      candidates[earlier].clearance.numerator * candidates[later].clearance.denominator
-        >= candidates[later].clearance.numerator * candidates[earlier].clearance.denominator
-    }
+    every earlier in 0..later { outranks(candidates[earlier], candidates[later]) }
   }
 }
 
@@ -70,38 +73,81 @@ pub data Ladder { candidates: List<Candidate>, tally: Tally }
 // Finds the `limit` candidates that have the most clearance.
 pub fn search(study: Study, margin: Length, plan: Plan, limit: Limit) -> Ladder {
   claim every candidate in result.candidates { is_sound(candidate, study, margin) }
+  claim every candidate in result.candidates { plan.includes(candidate.blend, study.solvents.size) }
   claim is_ranked(result.candidates)
   claim result.candidates.size == min(result.tally.qualified, limit)
+
+  // A blend that qualifies is only left out if the list is full of better ones.
+  claim every other: Candidate {
+    if plan.includes(other.blend, study.solvents.size) and is_sound(other, study, margin) {
+      (any listed in result.candidates { listed.blend == other.blend })
+        or (result.candidates.size == limit
+          and every listed in result.candidates { outranks(listed, other) })
+    }
+  }
 
   var candidates = List<Candidate>(), tally = Tally {}
   var next = plan.first_blend(study.solvents.size)
   while take next is some(blend) {
     invariant if next is some(coming) { plan.includes(coming, study.solvents.size) }
-    invariant every candidate in candidates { is_sound(candidate, study, margin) }
+    invariant every candidate in candidates { is_eligible(candidate, study, margin, plan) }
+    invariant every candidate in candidates { is_before(candidate.blend, next) }
+    invariant has_ties_in_order(candidates)
     invariant min(tally.qualified, limit) <= candidates.size <= tally.qualified
+    invariant every other: Candidate {
+      if is_eligible(other, study, margin, plan) and is_before(other.blend, next) {
+        accounts_for(candidates, other, limit)
+      }
+    }
 
     next = plan.blend_after(blend, study.solvents.size)
     point = blend.position(study.solvents)
-    match study.judge(point, margin) {
+    verdict = study.judge(point, margin)
+    proof step_tries_one(study, margin, plan, blend, next, point, verdict)
+    match verdict {
       :outside_varnish => tally.outside_varnish += 1
       :in_paint => tally.in_paint += 1
       :within_margin => tally.within_margin += 1
       :qualifies(clearance) => {
         tally.qualified += 1
-        candidates.push(Candidate { blend, point, clearance })
-
-        // Millions may qualify, so drop the worst as we go.
-        if candidates.size / 2 >= limit { keep_best(edit candidates, limit) }
+        shortlist(edit candidates, Candidate { blend, point, clearance }, limit)
       }
     }
   }
 
   keep_best(edit candidates, limit)
+  prove every other: Candidate {
+    if accounts_for(candidates, other, limit) {
+      (any listed in candidates { listed.blend == other.blend })
+        or (candidates.size == limit and every listed in candidates { outranks(listed, other) })
+    }
+  } by {
+    full_list_outranks(candidates, other, limit)
+  }
+
   Ladder { candidates, tally }
+}
+
+// Millions may qualify, so this drops the worst as it goes.
+fn shortlist(edit candidates: List<Candidate>, take found: Candidate, limit: Limit) {
+  proved require has_ties_in_order(candidates)
+  proved require every earlier in candidates { precedes(earlier.blend, found.blend) }
+  claim has_ties_in_order(candidates)
+  claim min((old candidates).size + 1, limit) <= candidates.size <= (old candidates).size + 1
+  claim every kept in candidates { (old candidates).has(kept) or kept == old found }
+  claim every other: Candidate {
+    if accounts_for(old candidates, other, limit) or is_same(old found, other) {
+      accounts_for(candidates, other, limit)
+    }
+  }
+
+  candidates.push(found)
+  if candidates.size / 2 >= limit { keep_best(edit candidates, limit) }
 }
 
 // The sort is stable, so ties stay in the order that they were tried.
 fn keep_best(edit candidates: List<Candidate>, limit: Limit) {
+  proved require has_ties_in_order(candidates)
   claim is_ranked(candidates)
   claim candidates.size == min((old candidates).size, limit)
   claim every kept in candidates { (old candidates).has(kept) }
@@ -109,6 +155,19 @@ fn keep_best(edit candidates: List<Candidate>, limit: Limit) {
     candidates.has(each) or every kept in candidates { not each.clearance.exceeds(kept.clearance) }
   }
 
+  claim every other: Candidate {
+    if accounts_for(old candidates, other, limit) { accounts_for(candidates, other, limit) }
+  }
+
   candidates.sort_with((a, b) => a.clearance.exceeds(b.clearance))
+  prove is_ranked(candidates)
+  prove every other: Candidate {
+    if accounts_for(old candidates, other, limit) {
+      accounts_for(candidates[..min(candidates.size, limit)], other, limit)
+    }
+  } by {
+    top_accounts_for(old candidates, candidates, other, limit)
+  }
+
   candidates.truncate(limit)
 }

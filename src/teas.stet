@@ -56,7 +56,13 @@ pub fn Distance.of(length: Length) -> Distance {
   Distance { numerator: ticks * ticks, denominator: 1 }
 }
 
+pub spec fn is_farther(a: Distance, b: Distance) -> Bool {
+  a.numerator * b.denominator > b.numerator * a.denominator
+}
+
 pub fn Distance.exceeds(self, other: Distance) -> Bool {
+  claim result == is_farther(self, other)
+
   @numerator * other.denominator > other.numerator * @denominator
 }
 

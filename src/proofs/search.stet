@@ -1,0 +1,137 @@
+// Why dropping the worst candidates along the way never loses one of the best.
+part of ladder
+
+spec fn is_eligible(candidate: Candidate, study: Study, margin: Length, plan: Plan) -> Bool {
+  plan.includes(candidate.blend, study.solvents.size) and is_sound(candidate, study, margin)
+}
+
+// The search has passed this blend, if `next` is the one that it's about to try.
+spec fn is_before(blend: Blend, next: Blend?) -> Bool {
+  if next is some(coming) { precedes(blend, coming) } else { true }
+}
+
+// One distance can be written as several fractions.
+spec fn are_tied(a: Candidate, b: Candidate) -> Bool {
+  not is_farther(a.clearance, b.clearance) and not is_farther(b.clearance, a.clearance)
+}
+
+spec fn is_same(a: Candidate, b: Candidate) -> Bool { a.blend == b.blend and are_tied(a, b) }
+
+spec fn has_ties_in_order(candidates: [Candidate]) -> Bool {
+  every later in 0..candidates.size {
+    every earlier in 0..later {
+      if are_tied(candidates[earlier], candidates[later]) {
+        precedes(candidates[earlier].blend, candidates[later].blend)
+      }
+    }
+  }
+}
+
+// The list has this candidate, or else `limit` better ones.
+spec fn accounts_for(candidates: [Candidate], other: Candidate, limit: Limit) -> Bool {
+  (any listed in candidates { is_same(listed, other) })
+    or candidates.count(listed => outranks(listed, other)) >= limit
+}
+
+proof fn step_tries_one(
+  study: Study,
+  margin: Length,
+  plan: Plan,
+  blend: Blend,
+  next: Blend?,
+  point: Point,
+  verdict: Verdict,
+) {
+  require plan.includes(blend, study.solvents.size)
+  require every other: Blend {
+    if plan.includes(other, study.solvents.size) and precedes(blend, other) {
+      not is_before(other, next)
+    }
+  }
+
+  require blends.is_average(point, blend, study.solvents)
+  require verdict == study.judge(point, margin)
+
+  claim every other: Candidate {
+    if is_eligible(other, study, margin, plan)
+        and is_before(other.blend, next)
+        and not precedes(other.blend, blend) {
+      verdict is :qualifies(clearance) and is_same(Candidate { blend, point, clearance }, other)
+    }
+  } by {
+    blends.order_is_total(plan, study.solvents.size, blend, other.blend)
+    prove other.blend == blend
+    prove other.point == point
+    if verdict is :qualifies(clearance) {
+      clearance_is_least(point, study.paint, clearance, other.clearance)
+      clearance_is_least(point, study.paint, other.clearance, clearance)
+    }
+  }
+}
+
+proof fn clearance_is_least(point: Point, paint: Region, a: Distance, b: Distance) {
+  require is_clearance(point, paint, a), is_clearance(point, paint, b)
+  claim not is_farther(a, b)
+
+  prove every index in 0..paint.corners.size {
+    every place: Fraction {
+      if teas.excess(point, paint.edge(index), place, b) == 0 { not is_farther(a, b) }
+    }
+  } by {
+    teas.fractions_chain(
+      b.numerator,
+      b.denominator,
+      teas.ruler(point, paint.edge(index), place),
+      4 * place.whole * place.whole,
+      a.numerator,
+      a.denominator,
+    )
+  }
+}
+
+proof fn distances_chain(a: Distance, b: Distance, c: Distance) {
+  claim if not is_farther(b, a) and not is_farther(c, b) { not is_farther(c, a) }
+  claim if not is_farther(b, a) and is_farther(b, c) { is_farther(a, c) }
+  claim if is_farther(a, b) and not is_farther(c, b) { is_farther(a, c) }
+}
+
+proof fn ranks_chain(a: Candidate, b: Candidate, c: Candidate) {
+  require outranks(a, b), outranks(b, c) or is_same(b, c)
+  claim outranks(a, c)
+
+  distances_chain(a.clearance, b.clearance, c.clearance)
+}
+
+proof fn top_accounts_for(
+  before: [Candidate],
+  ranked: [Candidate],
+  other: Candidate,
+  limit: Limit,
+) {
+  require is_permutation(ranked, before), is_ranked(ranked), accounts_for(before, other, limit)
+  claim accounts_for(ranked[..min(ranked.size, limit)], other, limit)
+
+  prove accounts_for(ranked, other, limit)
+
+  if ranked.size > limit {
+    spec top = ranked[..limit]
+    spec rest = ranked[limit..]
+    prove ranked == top + rest
+    count_join(top, rest, listed => outranks(listed, other))
+    if rest.find_where(listed => outranks(listed, other) or is_same(listed, other)) is some(at) {
+      prove every index in 0..limit { outranks(ranked[index], other) } by {
+        ranks_chain(ranked[index], ranked[limit + at], other)
+      }
+
+      prove top.count(listed => outranks(listed, other)) == limit
+    } else {
+      prove rest.count(listed => outranks(listed, other)) == 0
+    }
+  }
+}
+
+proof fn full_list_outranks(candidates: [Candidate], other: Candidate, limit: Limit) {
+  require candidates.size <= limit, accounts_for(candidates, other, limit)
+  claim (any listed in candidates { listed.blend == other.blend })
+    or (candidates.size == limit and every listed in candidates { outranks(listed, other) })
+}
