@@ -35,6 +35,14 @@ pub spec fn is_beyond(point: Point, paint: Region, margin: Length) -> Bool {
   }
 }
 
+// No point at which the paint dissolves, on its outline or inside it, is within the margin.
+pub spec fn spares(point: Point, paint: Region, margin: Length) -> Bool {
+  ticks = margin.units * 100
+  every other: Point {
+    if is_inside(other, paint) { teas.ruler_between(point, other) > 4 * ticks * ticks }
+  }
+}
+
 pub data Candidate { blend: Blend, point: Point, clearance: Distance }
 
 pub spec fn is_sound(candidate: Candidate, study: Study, margin: Length) -> Bool {
@@ -74,6 +82,10 @@ pub data Ladder { candidates: List<Candidate>, tally: Tally }
 pub fn search(study: Study, margin: Length, plan: Plan, limit: Limit) -> Ladder {
   claim every candidate in result.candidates { is_sound(candidate, study, margin) }
   claim every candidate in result.candidates { plan.includes(candidate.blend, study.solvents.size) }
+  claim every candidate in result.candidates { spares(candidate.point, study.paint, margin) } by {
+    outline_shields(candidate.point, study.paint, margin)
+  }
+
   claim is_ranked(result.candidates)
   claim result.candidates.size == min(result.tally.qualified, limit)
 

@@ -1,5 +1,5 @@
 // The part of the triangle in which a material dissolves.
-part proofs/inside, proofs/tangles
+part proofs/inside, proofs/tangles, proofs/paths
 
 import ./teas { Distance, Edge, Fraction, Point }
 

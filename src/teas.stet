@@ -113,6 +113,10 @@ pub spec fn ruler(point: Point, edge: Edge, place: Fraction) -> Int {
   (2 * dispersion + polar) * (2 * dispersion + polar) + 3 * polar * polar
 }
 
+pub spec fn ruler_between(a: Point, b: Point) -> Int {
+  ruler(a, Edge { start: b, end: b }, Fraction { part: 0, whole: 1 })
+}
+
 // Positive if the ruler measures more than `distance`, and 0 if it measures just that.
 pub spec fn excess(point: Point, edge: Edge, place: Fraction, distance: Distance) -> Int {
   ruler(point, edge, place) * distance.denominator

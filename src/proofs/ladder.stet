@@ -44,3 +44,17 @@ proof fn compare_at(
     teas.fractions_chain(ticks * ticks, 1, clearance.numerator, clearance.denominator, ruler, scale)
   }
 }
+
+proof fn outline_shields(point: Point, paint: Region, margin: Length) {
+  spec ticks = margin.units * 100
+
+  require is_outside(point, paint), is_beyond(point, paint, margin)
+
+  claim spares(point, paint, margin)
+
+  prove every other: Point {
+    if is_inside(other, paint) { teas.ruler_between(point, other) > 4 * ticks * ticks }
+  } by {
+    region.outline_is_nearer(point, other, paint, 4 * ticks * ticks)
+  }
+}

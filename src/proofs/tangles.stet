@@ -31,7 +31,8 @@ proof fn meeting_means(a: Edge, b: Edge) {
 }
 
 proof fn crossing_is_common(a: Edge, b: Edge) {
-  require is_across(a, b), is_across(b, a)
+  require b.turn(a.start).sign() != b.turn(a.end).sign()
+  require a.turn(b.start).sign() != a.turn(b.end).sign()
   claim not are_apart(a, b)
 
   spec whole = (b.turn(a.start) - b.turn(a.end)).abs()
