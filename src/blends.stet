@@ -19,10 +19,13 @@ pub type Ingredients = Int where 1 <= it <= 3
 
 pub fn Blend.position(self, solvents: [Solvent]) -> Point {
   require every part in @parts { part.solvent < solvents.size }
+  claim never panics
   claim is_average(result, self, solvents)
 
   var dispersion = 0, polar = 0, hydrogen = 0
-  for part in @parts {
+  for index, part in @parts {
+    invariant dispersion + polar + hydrogen == 10_000 * @parts[..index].sum(each => each.percent)
+
     shares = solvents[part.solvent].shares
     dispersion += part.percent * shares.dispersion.units
     polar += part.percent * shares.polar.units
@@ -82,6 +85,7 @@ pub fn Plan.first_blend(self, solvent_count: Size) -> Blend? {
 // The plan's next blend. Starting from the first, this reaches each of them once.
 pub fn Plan.blend_after(self, blend: Blend, solvent_count: Size) -> Blend? {
   proved require @includes(blend, solvent_count)
+  claim never panics
   claim if result is some(next) { @includes(next, solvent_count) and precedes(blend, next) }
   claim every other: Blend {
     if @includes(other, solvent_count) and precedes(blend, other) {

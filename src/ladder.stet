@@ -11,6 +11,7 @@ pub data Study { solvents: List<Solvent>, varnish: Region, paint: Region }
 pub type Verdict = outside_varnish | in_paint | within_margin | qualifies(clearance: Distance)
 
 pub fn Study.judge(self, point: Point, margin: Length) -> Verdict {
+  claim never panics
   claim (result is :outside_varnish) == is_outside(point, @varnish)
   claim (result is :in_paint) == (is_inside(point, @varnish) and is_inside(point, @paint))
   claim if result is :within_margin { not is_beyond(point, @paint, margin) }

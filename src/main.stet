@@ -27,6 +27,22 @@ fn report_error(exit_code: u8, message: Str) -> u8 {
 }
 
 fn main() -> u8 {
+  // The search is given the study that was read, and the margin and options that were asked for.
+  claim before ladder.search(searched, margin, tried, limit) {
+    (any input.parse(_) returned parsed { parsed == searched })
+      and any cli.read<Options>(_, _, _, _, _) returned asked {
+        margin == asked.margin
+          and limit == asked.top
+          and tried.step == asked.step
+          and tried.max_ingredients == asked.ingredients
+      }
+  }
+
+  // The report is of what that search found.
+  claim before report.render(reported, margin, tried, listed) {
+    last ladder.search(reported, margin, tried, _) returned best and best == listed
+  }
+
   options = cli.read<Options>("solvent-ladder", reject_repeats: true) catch e {
     return cli.report(e)
   }

@@ -25,6 +25,9 @@ pub data Point { dispersion: Ticks, polar: Ticks, hydrogen: Ticks }
   where dispersion + polar + hydrogen == side
 
 pub fn Shares.point(self) -> Point {
+  claim result.dispersion == 100 * @dispersion.units
+  claim result.polar == 100 * @polar.units and result.hydrogen == 100 * @hydrogen.units
+
   Point {
     dispersion: @dispersion.units * ticks_per_hundredth,
     polar: @polar.units * ticks_per_hundredth,
@@ -32,7 +35,10 @@ pub fn Shares.point(self) -> Point {
   }
 }
 
+// A half is rounded up.
 pub fn nearest_figure(ticks: Ticks) -> Figure {
+  claim -50 <= ticks - 100 * result.units < 50
+
   Figure.units((ticks + ticks_per_hundredth / 2) / ticks_per_hundredth)
 }
 
@@ -151,6 +157,7 @@ pub fn Edge.distance_to(self, point: Point) -> Distance {
   }
 
   turn = i128(@turn(point))
+  proof foot_fits(point, self)
   to_line = Distance { numerator: 3 * turn * turn, denominator: 4 * squared_length }
   proof foot_is_nearest(point, self, to_line)
   to_line

@@ -95,6 +95,21 @@ proof fn foot_is_nearest(point: Point, edge: Edge, distance: Distance) {
   prove excess(point, edge, foot, distance) == 0 by { ruler_is_parabola(point, edge, foot) }
 }
 
+proof fn foot_fits(point: Point, edge: Edge) {
+  spec length = squared_distance(edge.start, edge.end)
+  spec turn = edge.turn(point)
+
+  claim 0 <= turn * turn <= 4 * side * side * side * side
+  claim length <= 3 * side * side
+
+  square_within(turn, 2 * side * side)
+}
+
+proof fn square_within(value: Int, bound: Int) {
+  require -bound <= value <= bound
+  claim 0 <= value * value <= bound * bound
+}
+
 // If a / b >= c / d and c / d >= e / f, then a / b >= e / f, and strictly if the second step is.
 pub proof fn fractions_chain(a: Int, b: Int, c: Int, d: Int, e: Int, f: Int) {
   require b > 0, d > 0, f > 0, a * d >= c * b, c * f >= e * d
