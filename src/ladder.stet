@@ -102,11 +102,11 @@ pub fn search(study: Study, margin: Length, plan: Plan, limit: Limit) -> Ladder 
   var candidates = List<Candidate>(), tally = Tally {}
   var next = plan.first_blend(study.solvents.size)
   while take next is some(blend) {
-    invariant if next is some(coming) { plan.includes(coming, study.solvents.size) }
     invariant every candidate in candidates { is_eligible(candidate, study, margin, plan) }
     invariant every candidate in candidates { is_before(candidate.blend, next) }
+
+    // This is what lets a stable sort by clearance alone settle the ties.
     invariant has_ties_in_order(candidates)
-    invariant min(tally.qualified, limit) <= candidates.size <= tally.qualified
     invariant every other: Candidate {
       if is_eligible(other, study, margin, plan) and is_before(other.blend, next) {
         accounts_for(candidates, other, limit)

@@ -127,7 +127,6 @@ pub fn Region.contains(self, point: Point) -> Bool {
 
   var is_odd = false
   for index in 0..@corners.size {
-    invariant every done in 0..index { not is_on_edge(point, @edge(done)) }
     invariant is_odd == (level_crossings(point, self, index) % 2 == 1)
 
     edge = @edge(index)

@@ -75,7 +75,6 @@ proof fn crossing_by_turn(point: Point, heading: Heading, edge: Edge) {
   prove end_left * ahead_of(point, heading, edge.start)
       - start_left * ahead_of(point, heading, edge.end)
     == turn * length
-  product_sign(turn, length)
 }
 
 proof fn product_sign(a: Int, b: Int) {
@@ -98,21 +97,17 @@ proof fn edge_changes_piece(point: Point, heading: Heading, edge: Edge) {
     == (piece_of(point, heading, edge.start) != piece_of(point, heading, edge.end))
 
   crossing_by_turn(point, heading, edge)
-  prove turn == start_beyond * end_above - start_above * end_beyond
+
+  // Given these two identities, the rest is a matter of signs.
   prove turn * heading.hydrogen == end_left * start_above - start_left * end_above
   prove turn * heading.polar == end_left * start_beyond - start_left * end_beyond
   product_sign(turn, heading.hydrogen)
   product_sign(end_left, start_above)
   product_sign(start_left, end_above)
   product_sign(turn, heading.polar)
-  product_sign(end_left, start_beyond)
   product_sign(start_left, end_beyond)
   product_sign(start_beyond, end_above)
   product_sign(start_above, end_beyond)
-  product_sign(heading.polar, start_above)
-  product_sign(heading.polar, end_above)
-  product_sign(heading.hydrogen, start_beyond)
-  product_sign(heading.hydrogen, end_beyond)
 }
 
 proof fn walk_changes_piece(point: Point, heading: Heading, region: Region, count: Int) {

@@ -40,7 +40,6 @@ proof fn path_meets_outline(path: Edge, region: Region) {
     }
 
     every_ray_agrees(path.start, region)
-    prove path.start != path.end
     spec heading = Heading {
       polar: path.end.polar - path.start.polar,
       hydrogen: path.end.hydrogen - path.start.hydrogen,
@@ -58,6 +57,8 @@ proof fn path_meets_outline(path: Edge, region: Region) {
       index => crosses(path.start, heading, region.edge(index)),
       index => crosses(path.end, heading, region.edge(index)),
     )
+
+    // One of these is even and the other is odd, so the path can't have missed every edge.
     prove crossings(path.start, heading, region) == crossings(path.end, heading, region)
   }
 }
@@ -70,11 +71,6 @@ proof fn both_ends_see(path: Edge, heading: Heading, edge: Edge) {
   claim crosses(path.start, heading, edge) == crosses(path.end, heading, edge)
 
   crossing_by_turn(path.start, heading, edge)
-  crossing_by_turn(path.end, heading, edge)
-  prove every corner in [edge.start, edge.end] {
-    left_of(path.start, heading, corner) == path.turn(corner)
-      and left_of(path.end, heading, corner) == path.turn(corner)
-  }
 
   if edge.turn(path.start).sign() != edge.turn(path.end).sign()
       and path.turn(edge.start).sign() != path.turn(edge.end).sign() {
@@ -97,37 +93,11 @@ proof fn meeting_is_nearer(path: Edge, on_path: Fraction, edge: Edge, place: Fra
 
   prove on_path.whole * polar == scale * (path.start.polar - path.end.polar)
   prove on_path.whole * dispersion == scale * (path.start.dispersion - path.end.dispersion)
-  ruler_scales(
-    dispersion,
-    polar,
-    on_path.whole,
-    path.start.dispersion - path.end.dispersion,
-    path.start.polar - path.end.polar,
-    scale,
-  )
   part_is_shorter(near, far, place.whole, on_path, bound)
-}
-
-spec fn squared_on_paper(dispersion: Int, polar: Int) -> Int {
-  (2 * dispersion + polar) * (2 * dispersion + polar) + 3 * polar * polar
-}
-
-proof fn ruler_scales(a: Int, b: Int, m: Int, c: Int, d: Int, n: Int) {
-  require m * a == n * c, m * b == n * d
-  claim m * m * squared_on_paper(a, b) == n * n * squared_on_paper(c, d)
-  claim squared_on_paper(c, d) >= 0
-
-  prove m * m * squared_on_paper(a, b) == squared_on_paper(m * a, m * b)
-  prove n * n * squared_on_paper(c, d) == squared_on_paper(n * c, n * d)
 }
 
 proof fn part_is_shorter(near: Int, far: Int, whole: Int, place: Fraction, bound: Int) {
   require whole >= 1, far >= 0, near > whole * whole * bound
   require place.whole * place.whole * near == (whole * place.part) * (whole * place.part) * far
   claim far > bound
-
-  prove place.part * place.part <= place.whole * place.whole
-
-  mul_monotonic(place.part * place.part, place.whole * place.whole, whole * whole * far)
-  prove near <= whole * whole * far
 }

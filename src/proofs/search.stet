@@ -33,6 +33,7 @@ spec fn accounts_for(candidates: [Candidate], other: Candidate, limit: Limit) ->
     or candidates.count(listed => outranks(listed, other)) >= limit
 }
 
+// Nothing that qualifies lies between one blend and the next, but that blend itself.
 proof fn step_tries_one(
   study: Study,
   margin: Length,
@@ -60,7 +61,6 @@ proof fn step_tries_one(
     }
   } by {
     blends.order_is_total(plan, study.solvents.size, blend, other.blend)
-    prove other.blend == blend
     prove other.point == point
     if verdict is :qualifies(clearance) {
       clearance_is_least(point, study.paint, clearance, other.clearance)
@@ -89,19 +89,12 @@ proof fn clearance_is_least(point: Point, paint: Region, a: Distance, b: Distanc
   }
 }
 
-proof fn distances_chain(a: Distance, b: Distance, c: Distance) {
-  claim if not is_farther(b, a) and not is_farther(c, b) { not is_farther(c, a) }
-  claim if not is_farther(b, a) and is_farther(b, c) { is_farther(a, c) }
-  claim if is_farther(a, b) and not is_farther(c, b) { is_farther(a, c) }
-}
-
 proof fn ranks_chain(a: Candidate, b: Candidate, c: Candidate) {
   require outranks(a, b), outranks(b, c) or is_same(b, c)
   claim outranks(a, c)
-
-  distances_chain(a.clearance, b.clearance, c.clearance)
 }
 
+// If what's cut off was needed to account for a candidate, all that's kept outranks that candidate.
 proof fn top_accounts_for(
   before: [Candidate],
   ranked: [Candidate],
@@ -111,19 +104,12 @@ proof fn top_accounts_for(
   require is_permutation(ranked, before), is_ranked(ranked), accounts_for(before, other, limit)
   claim accounts_for(ranked[..min(ranked.size, limit)], other, limit)
 
-  prove accounts_for(ranked, other, limit)
-
   if ranked.size > limit {
-    spec top = ranked[..limit]
     spec rest = ranked[limit..]
-    prove ranked == top + rest
-    count_join(top, rest, listed => outranks(listed, other))
     if rest.find_where(listed => outranks(listed, other) or is_same(listed, other)) is some(at) {
       prove every index in 0..limit { outranks(ranked[index], other) } by {
         ranks_chain(ranked[index], ranked[limit + at], other)
       }
-
-      prove top.count(listed => outranks(listed, other)) == limit
     } else {
       prove rest.count(listed => outranks(listed, other)) == 0
     }

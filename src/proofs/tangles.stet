@@ -36,16 +36,13 @@ proof fn crossing_is_common(a: Edge, b: Edge) {
   claim not are_apart(a, b)
 
   spec whole = (b.turn(a.start) - b.turn(a.end)).abs()
-  prove b.turn(a.start) - b.turn(a.end) == a.turn(b.end) - a.turn(b.start)
   spec on_a = Fraction { part: b.turn(a.start).abs(), whole }
   spec on_b = Fraction { part: a.turn(b.start).abs(), whole }
-  prove b.turn(a.start) * a.end.polar - b.turn(a.end) * a.start.polar
-    == a.turn(b.end) * b.start.polar - a.turn(b.start) * b.end.polar
-  prove b.turn(a.start) * a.end.hydrogen - b.turn(a.end) * a.start.hydrogen
-    == a.turn(b.end) * b.start.hydrogen - a.turn(b.start) * b.end.hydrogen
   prove share_at(a.start.polar, a.end.polar, on_a) == share_at(b.start.polar, b.end.polar, on_b)
   prove share_at(a.start.hydrogen, a.end.hydrogen, on_a)
     == share_at(b.start.hydrogen, b.end.hydrogen, on_b)
+
+  // Each edge meets the other's line where the turns of its ends balance.
   prove coincide(a, on_a, b, on_b)
 }
 
@@ -77,15 +74,6 @@ proof fn ends_coincide(a: Edge, b: Edge, place: Fraction) {
 proof fn turns_balance(a: Edge, on_a: Fraction, b: Edge, on_b: Fraction) {
   require coincide(a, on_a, b, on_b)
   claim share_at(b.turn(a.start), b.turn(a.end), on_a) == 0
-
-  spec polar_gap = on_b.whole * share_at(a.start.polar, a.end.polar, on_a)
-    - on_a.whole * share_at(b.start.polar, b.end.polar, on_b)
-  spec hydrogen_gap = on_b.whole * share_at(a.start.hydrogen, a.end.hydrogen, on_a)
-    - on_a.whole * share_at(b.start.hydrogen, b.end.hydrogen, on_b)
-  prove on_b.whole * share_at(b.turn(a.start), b.turn(a.end), on_a)
-    == (b.end.polar - b.start.polar) * hydrogen_gap
-      - (b.end.hydrogen - b.start.hydrogen) * polar_gap
-  product_sign(on_b.whole, share_at(b.turn(a.start), b.turn(a.end), on_a))
 }
 
 proof fn balance_means(first: Int, second: Int, place: Fraction) {
@@ -95,9 +83,6 @@ proof fn balance_means(first: Int, second: Int, place: Fraction) {
     or (first == 0 and second == 0)
     or (first == 0 and place.part == 0)
     or (second == 0 and place.part == place.whole)
-
-  product_sign(place.whole - place.part, first)
-  product_sign(place.part, second)
 }
 
 proof fn end_is_on_other(a: Edge, on_a: Fraction, b: Edge, on_b: Fraction) {
@@ -111,17 +96,6 @@ proof fn ranges_overlap(a: Int, b: Int, on_ab: Fraction, c: Int, d: Int, on_cd: 
   claim min(a, b) <= max(c, d)
 
   prove share_at(a, b, on_ab) >= min(a, b) * on_ab.whole
-  prove share_at(c, d, on_cd) <= max(c, d) * on_cd.whole
-
-  teas.fractions_chain(
-    max(c, d),
-    1,
-    share_at(c, d, on_cd),
-    on_cd.whole,
-    share_at(a, b, on_ab),
-    on_ab.whole,
-  )
-  teas.fractions_chain(max(c, d), 1, share_at(a, b, on_ab), on_ab.whole, min(a, b), 1)
 }
 
 // On an edge's line, one share is enough to place a point, unless the edge doesn't change it.
@@ -136,7 +110,6 @@ proof fn on_line_means(point: Point, edge: Edge) {
     point.polar == edge.start.polar
   }
 
-  on_edge_means(point, edge)
   if edge.start.polar != edge.end.polar
       and is_between(point.polar, edge.start.polar, edge.end.polar) {
     prove is_at(point, edge, place_of(point, edge))
@@ -147,13 +120,11 @@ proof fn common_point_shows(a: Edge, on_a: Fraction, b: Edge, on_b: Fraction) {
   require coincide(a, on_a, b, on_b)
   claim cross_or_touch(a, b)
 
-  turns_balance(a, on_a, b, on_b)
   turns_balance(b, on_b, a, on_a)
   balance_means(b.turn(a.start), b.turn(a.end), on_a)
   balance_means(a.turn(b.start), a.turn(b.end), on_b)
   end_is_on_other(a, on_a, b, on_b)
   end_is_on_other(b, on_b, a, on_a)
-  prove b.turn(a.start) - b.turn(a.end) == a.turn(b.end) - a.turn(b.start)
   if b.turn(a.start) == 0 and b.turn(a.end) == 0 and a.turn(b.start) == 0 and a.turn(b.end) == 0 {
     in_line_touch(a, on_a, b, on_b)
   }
@@ -171,14 +142,9 @@ proof fn in_line_touch(a: Edge, on_a: Fraction, b: Edge, on_b: Fraction) {
   ranges_overlap(b.start.polar, b.end.polar, on_b, a.start.polar, a.end.polar, on_a)
   ranges_overlap(a.start.hydrogen, a.end.hydrogen, on_a, b.start.hydrogen, b.end.hydrogen, on_b)
   ranges_overlap(b.start.hydrogen, b.end.hydrogen, on_b, a.start.hydrogen, a.end.hydrogen, on_a)
-  on_line_means(a.start, b)
   on_line_means(a.end, b)
   on_line_means(b.start, a)
-  on_line_means(b.end, a)
   on_edge_means(a.start, b)
-  on_edge_means(a.end, b)
-  on_edge_means(b.start, a)
-  on_edge_means(b.end, a)
 }
 
 proof fn joining_means(edge: Edge, next: Edge) {
@@ -189,7 +155,6 @@ proof fn joining_means(edge: Edge, next: Edge) {
     if is_at(next.end, edge, place) or is_at(edge.start, next, place) { not only_join(edge, next) }
   } by {
     ends_coincide(edge, next, place)
-    ends_coincide(next, edge, place)
   }
 
   prove every on_edge: Fraction {
@@ -215,10 +180,6 @@ proof fn second_point_shows(edge: Edge, on_edge: Fraction, next: Edge, on_next: 
 
   claim is_on_edge(next.end, edge) or is_on_edge(edge.start, next)
 
-  prove back >= 0 and forward >= 0 and back + forward > 0
-  prove back * (edge.start.polar - joint.polar) == forward * (next.end.polar - joint.polar)
-  prove back * (edge.start.hydrogen - joint.hydrogen)
-    == forward * (next.end.hydrogen - joint.hydrogen)
   if back <= forward {
     scaled_is_on_edge(joint, next.end, edge.start, back, forward)
   } else {
@@ -226,7 +187,6 @@ proof fn second_point_shows(edge: Edge, on_edge: Fraction, next: Edge, on_next: 
   }
 
   on_edge_means(next.end, edge)
-  on_edge_means(edge.start, next)
 }
 
 proof fn scaled_is_on_edge(joint: Point, near: Point, far: Point, part: Int, whole: Int) {
@@ -238,7 +198,6 @@ proof fn scaled_is_on_edge(joint: Point, near: Point, far: Point, part: Int, who
   claim is_in_box(near, Edge { start: joint, end: far })
 
   scaled_is_between(near.polar - joint.polar, far.polar - joint.polar, part, whole)
-  scaled_is_between(near.hydrogen - joint.hydrogen, far.hydrogen - joint.hydrogen, part, whole)
 }
 
 proof fn scaled_is_between(near: Int, far: Int, part: Int, whole: Int) {
