@@ -20,6 +20,10 @@ test "names may have spaces and digits, and layout doesn't matter" {
   expect study.paint.corners == [at(100, 0), at(80, 0), at(80, 20)]
 }
 
+test "names that differ only at the end are different solvents" {
+  expect parse(regions + "[solvents]\nShellsol D40 97 2 1\nShellsol D60 97 2 1").solvents.size == 2
+}
+
 test "figures in a comment are never taken for a solvent's" {
   expect parse(regions + "[solvents] # mine\nEthanol 36 18 46 # was 35 19 46").solvents
     == [Solvent { name: "Ethanol", shares: shares(18, 46) }]

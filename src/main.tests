@@ -68,6 +68,29 @@ test "when nothing qualifies, it says so and keeps the margin" with scenarios {
   })
 }
 
+// Blends are 2.4 apart in hydrogen share, from 0 to 48.
+test "the summary has each count beside its reason, and the options as given" with scenarios {
+  with_tool(() => {
+    expect findings("in --margin 7.25 --step 5 --ingredients 2").lines()[..5] == [
+      "Tried 21 blends of up to 2 solvents, in steps of 5%:",
+      "  5  outside the varnish region",
+      "  4  in the varnish region, but also in the paint region",
+      "  3  in the varnish region, but within 7.25 of the paint region",
+      "  9  in the varnish region, and more than 7.25 from the paint region",
+    ]
+    expect findings("in --margin 28.05").ends_with("a safety margin of 28.05.")
+  })
+}
+
+test "the defaults are those in README.md" with scenarios {
+  with_tool(() => {
+    longer = study.replace("[varnish]", "Other 60 25 15\n[varnish]")
+    expect findings("--margin 5", longer)
+      == findings("--margin 5 --step 10 --ingredients 3 --top 10", longer)
+    expect findings("--margin 5", longer).contains("(10 of ")
+  })
+}
+
 test "a list that was cut short says so" with scenarios {
   with_tool(() => {
     shortened = findings("in --margin 5 --top 1")
@@ -93,6 +116,17 @@ test "the plot has the candidates' marks, and a solvent under one takes its mark
     row = output.lines().first_where(line => line.contains("80 /")) else panic("it has a label")
     expect row.find_bytes("B") == 34 and row.find_bytes("2") == 54 and row.find_bytes("1") == 61
     expect output.contains("   1  70.00  20.00  10.00  Mild\n   B  32.00  20.00  48.00  Harsh\n")
+  })
+}
+
+test "the plot shades the margin that was given" with scenarios {
+  margin = each(0, 10, 20)
+  with_tool(() => {
+    output = run_command("in --margin {margin} --step 100").stdout
+    row = output.lines().first_where(line => line.contains("80 /")) else panic("it has a label")
+
+    // The margin begins in the middle of a cell that the paint's outline shades, and 10 is 7 cells.
+    expect row.count(":") == margin * 7 / 10
   })
 }
 

@@ -57,6 +57,8 @@ test "the regions, their overlap and the margin are shaded" {
 test "a region that's smaller than a cell still shows" {
   speck = outline([(61.5, 20), (61.6, 20), (61.5, 20.1)])
   expect plot_with_paint(speck, 0).draw().count("x") == 1
+  paint = outline([(0, 0), (10, 0), (0, 10)])
+  expect Plot(Study { solvents: [], varnish: speck, paint }, 0).draw().count(".") == 1
 }
 
 test "the first mark in a cell stays, and stands for the later ones" {
