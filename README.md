@@ -43,17 +43,26 @@ Name a file, or send it to standard input. It has three sections, in any order:
 A line's three shares have up to two decimal places, and total exactly 100. A region is three or more corners, in order around its outline. It may be concave, but may not cross or touch itself. A `#` begins a comment, which runs to the end of its line.
 
 ## What's proved
-For any solvents, regions and margin, these hold of the list that the search returns:
-- Each mixture is exactly at the volume-weighted average of its recipe.
-- Each is farther than the margin from every point of the paint's outline, along its edges too, as a ruler would measure on the equilateral triangle. Its clearance is exactly the distance to the nearest such point.
-- Each passed the test for being inside the varnish region, and for being outside the paint region. That inside-or-outside test is itself only tested.
-- No mixture comes before one with more clearance.
+For any solvents, regions, margin and options, these hold of the list that the search returns:
+- Each mixture is one of the blends that your options allow, and is exactly at the volume-weighted average of its recipe.
+- Each is inside the varnish region and outside the paint region. A point is *inside* if it's on the outline, or if every straight ray from it crosses the outline an odd number of times. It's *outside* if it's off the outline, and every ray crosses an even number of times.
+- Each is farther than the margin from every point of the paint's outline, along its edges too, and from every mixture inside that outline, as a ruler would measure on the equilateral triangle. Its clearance is exactly the distance to the outline's nearest point.
+- No mixture comes before one with more clearance, ties are in the order that NOTES.md gives, and no recipe is listed twice.
+- A blend that qualifies is only left out if the list already has `--top` that rank above it. So the list is empty only if no blend in your steps qualifies. A blend between those steps still might.
 
-It's also proved that a blend is only ruled out for the margin if it really is within it, and that rounding a clearance down never overstates it.
+It's also proved that:
+- The search gets the study that was read, and the margin and options that the command line was read as. The report is given that search's list, with the same study, margin and steps.
+- An outline is accepted just when, with its repeated corners dropped, it has at least three and doesn't cross, touch or retrace itself.
+- Rounding a clearance down never overstates it, and loses less than 0.01. Rounding a share gives the nearest hundredth.
+- Placing a blend and judging it can't overflow.
+
+The proofs begin once the text has been read as figures, and stop before the list is turned into text. They're about runs that finish.
 
 ## What's only tested
-- Whether a point is inside a region, against a separate floating-point model, on generated polygons.
-- That every blend is tried, that the list has the best of those that qualify, and that it's empty only when none does, against a brute-force search.
-- Reading the input and options, refusing tangled outlines, drawing the plot and printing the tables.
+- Reading the input and options. That includes dropping repeated corners, and which two edges a tangled outline's message names. Those two are compared with a separate model, on every short list of corners on a small grid.
+- The printed list, and the message that nothing qualifies. Tests run the command on generated studies, read each row back, and check it against its own printed recipe with a separate floating-point model.
+- The summary's counts of blends, against a plain search.
+- The plot: its shading, its marks and the numbers along its sides.
+- The exit codes, and that a search of 20 million blends finishes.
 
 Overflow and indexes are checked as the program runs, wherever the compiler hasn't ruled them out.
