@@ -1,6 +1,5 @@
 // Draws the triangle in characters: polar at the top, hydrogen bonding at the bottom left and
 // dispersion at the bottom right.
-import arrays
 import ./ladder { Study }
 import ./region { Region }
 import ./teas { Distance, Length, Point, side }
@@ -142,15 +141,13 @@ fn outline_cells(region: Region) -> Set<Cell> {
 // The columns at which an edge enters a row and leaves it, on its way up from `low` to `high`.
 fn columns_in_row(low: Point, high: Point, row: Int) -> (Int, Int) {
   if low.polar == high.polar { return (cell_of(low).column, cell_of(high).column) }
+  (column_at_border(low, high, 2 * row - 1), column_at_border(low, high, 2 * row + 1))
+}
 
-  // Heights are above `low`, and scaled so that the borders between rows are whole numbers.
+// Where a rising edge is at `half_rows` above the base, or its nearer end if it doesn't get there.
+fn column_at_border(low: Point, high: Point, half_rows: Int) -> Int {
   rise = 2 * height * (high.polar - low.polar)
-  middle = 2 * (row * side - height * low.polar)
-  [enters, leaves] = arrays.map([middle - side, middle + side], border => {
-    climbed = border.clamp(0, rise)
-    across = doubled_across(low) * (rise - climbed) + doubled_across(high) * climbed
-    nearest(across * width, 2 * side * rise)
-  })
-
-  (enters, leaves)
+  climbed = (half_rows * side - 2 * height * low.polar).clamp(0, rise)
+  across = doubled_across(low) * (rise - climbed) + doubled_across(high) * climbed
+  nearest(across * width, 2 * side * rise)
 }
