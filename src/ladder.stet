@@ -66,6 +66,12 @@ pub spec fn is_ranked(candidates: [Candidate]) -> Bool {
   }
 }
 
+pub spec fn has_no_repeats(candidates: [Candidate]) -> Bool {
+  every later in 0..candidates.size {
+    every earlier in 0..later { candidates[earlier].blend != candidates[later].blend }
+  }
+}
+
 // How many blends got each verdict.
 pub data Tally {
   outside_varnish: Int = 0,
@@ -85,6 +91,10 @@ pub fn search(study: Study, margin: Length, plan: Plan, limit: Limit) -> Ladder 
   claim every candidate in result.candidates { plan.includes(candidate.blend, study.solvents.size) }
   claim every candidate in result.candidates { spares(candidate.point, study.paint, margin) } by {
     outline_shields(candidate.point, study.paint, margin)
+  }
+
+  claim has_no_repeats(result.candidates) by {
+    ranked_has_no_repeats(result.candidates, study, margin)
   }
 
   claim is_ranked(result.candidates)

@@ -121,3 +121,20 @@ proof fn full_list_outranks(candidates: [Candidate], other: Candidate, limit: Li
   claim (any listed in candidates { listed.blend == other.blend })
     or (candidates.size == limit and every listed in candidates { outranks(listed, other) })
 }
+
+// A recipe has one clearance, so it can't outrank itself.
+proof fn ranked_has_no_repeats(candidates: [Candidate], study: Study, margin: Length) {
+  require is_ranked(candidates), every each in candidates { is_sound(each, study, margin) }
+  claim has_no_repeats(candidates)
+
+  prove every later in 0..candidates.size {
+    every earlier in 0..later { candidates[earlier].blend != candidates[later].blend }
+  } by {
+    spec a = candidates[earlier]
+    spec b = candidates[later]
+    if a.blend == b.blend {
+      prove a.point == b.point
+      clearance_is_least(a.point, study.paint, a.clearance, b.clearance)
+    }
+  }
+}
