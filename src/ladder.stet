@@ -144,8 +144,6 @@ pub fn search(study: Study, margin: Length, plan: Plan, limit: Limit) -> Ladder 
       (any listed in candidates { listed.blend == other.blend })
         or (candidates.size == limit and every listed in candidates { outranks(listed, other) })
     }
-  } by {
-    full_list_outranks(candidates, other, limit)
   }
 
   Ladder { candidates, tally }

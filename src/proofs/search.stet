@@ -110,16 +110,8 @@ proof fn top_accounts_for(
       prove every index in 0..limit { outranks(ranked[index], other) } by {
         ranks_chain(ranked[index], ranked[limit + at], other)
       }
-    } else {
-      prove rest.count(listed => outranks(listed, other)) == 0
     }
   }
-}
-
-proof fn full_list_outranks(candidates: [Candidate], other: Candidate, limit: Limit) {
-  require candidates.size <= limit, accounts_for(candidates, other, limit)
-  claim (any listed in candidates { listed.blend == other.blend })
-    or (candidates.size == limit and every listed in candidates { outranks(listed, other) })
 }
 
 // A recipe has one clearance, so it can't outrank itself.
@@ -133,7 +125,6 @@ proof fn ranked_has_no_repeats(candidates: [Candidate], study: Study, margin: Le
     spec a = candidates[earlier]
     spec b = candidates[later]
     if a.blend == b.blend {
-      prove a.point == b.point
       clearance_is_least(a.point, study.paint, a.clearance, b.clearance)
     }
   }
