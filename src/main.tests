@@ -137,6 +137,14 @@ test "the study may come from standard input" with scenarios {
   })
 }
 
+test "a comment that ends in a lone CR doesn't take a corner from the paint" with scenarios {
+  with_tool(() => {
+    annotated = study.replace("30 40 30", "# from the second swab\r30 40 30")
+    expect not findings("--margin 5 --step 25", annotated).contains("100% Harsh")
+    expect findings("--margin 5", annotated) == findings("in --margin 5")
+  })
+}
+
 test "a name can't send control codes to the terminal" with scenarios {
   with_tool(() => {
     hostile = study.replace("Mild", "Mi\u{1b}[2Jld")
