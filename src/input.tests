@@ -78,6 +78,38 @@ test "what's written is read back" (figures: [Cuts; 3], varnish: [Cuts; 4], pain
   expect parse(text) == study
 }
 
+// Whatever Unicode says must end a line. Editors and word processors differ in which they write.
+table Ending | text: Str {
+  lf         | "\n"
+  cr_lf      | "\r\n"
+  cr         | "\r"
+  vt         | "\u{b}"
+  form_feed  | "\u{c}"
+  next_line  | "\u{85}"
+  line       | "\u{2028}"
+  paragraph  | "\u{2029}"
+}
+
+// What follows the figures on a line.
+data Tail { has_comment: Bool, ending: Ending }
+
+fn with_tails(lines: [Str], tails: [Tail]) -> Text {
+  var text = ""
+  for index, line in lines {
+    if tails[index].has_comment { text.add(" # was 35 19 46") }
+    text.add(tails[index].ending.text + line)
+  }
+
+  text
+}
+
+test "every line is read and counted, however the one before it ends" (tails: [Tail; 12]) {
+  plain = "[solvents]\nEthanol 36 18 46\nWater 18 28 54\n{regions}1 89 10"
+  text = with_tails(plain.lines(), tails)
+  expect parse(text) == parse(plain)
+  expect parse(concat([text, [0xff]])) fails :on_line(13, :not_utf8)
+}
+
 test "damaged input is read or refused, without a panic" (position: u16, new_byte: u8?) {
   var contents = copy "# note\n[solvents]\nEthanol 36 18.5 45.5\n{regions}".bytes
   index = Int(position) % contents.size
