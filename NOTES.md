@@ -19,6 +19,7 @@
 - A recipe names its solvents in the input's order. Neat solvents count as blends.
 - Shares in the tables are rounded to the nearest hundredth, so a row may not total 100. Decisions use the exact values.
 - Two solvents can't have the same name, ignoring case, and a section can't appear twice. An option can't be given twice.
+- A line ends at LF, CR LF, a lone CR, a vertical tab, a form feed, or Unicode's NEL, line separator or paragraph separator. They may be mixed, and each counts toward a message's line number.
 - A corner that repeats the one before it, or a last corner that repeats the first, is ignored.
 - On the plot, ranks 1 to 9 are digits and later ones are `*`. The first 25 solvents are letters, skipping X, and later ones are `@`. A cell shows its best candidate, or else its first solvent.
 - A cell is shaded as part of a region if the outline passes through it, so regions look a little larger than they are. The list doesn't depend on the plot.

@@ -51,7 +51,7 @@ fn Problem.message(self) -> Text {
 
 pub fn parse(contents: [u8]) -> Study {
   var draft = Draft {}, number = 0
-  for line in contents.split('\n') {
+  for line in with_plain_endings(contents).split('\n') {
     number += 1
     draft.read_line(line) catch problem { fail Mistake.on_line(number, problem) }
   }
@@ -62,6 +62,15 @@ pub fn parse(contents: [u8]) -> Study {
     varnish: outline(:varnish, draft.varnish),
     paint: outline(:paint, draft.paint),
   }
+}
+
+// Unicode's line endings, other than LF. A comment that ran past one would hide the next line.
+const other_endings: List<Text> = ["\r\n", "\r", "\u{b}", "\u{c}", "\u{85}", "\u{2028}", "\u{2029}"]
+
+fn with_plain_endings(contents: [u8]) -> List<u8> {
+  var plain = copy contents
+  for ending in other_endings { plain = plain.replace(ending, "\n") }
+  plain
 }
 
 fn outline(section: Section, corners: List<Point>) -> Region {
