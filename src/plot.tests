@@ -54,6 +54,14 @@ test "the regions, their overlap and the margin are shaded" {
   expect points.map(point => plot.symbol_at(cell_of(point))) == ['.', ':', '#', 'x', ' ']
 }
 
+// No point of the strip is more than 4.34 from the paint, but some of its cells' centers are.
+test "varnish that's all within the margin is never drawn as clear of the paint" {
+  varnish = outline([(21.6, 28.4), (21.6, 48.4), (22, 48), (22, 28)])
+  paint = outline([(17, 13), (17, 73), (0, 90), (0, 30)])
+  drawing = Plot(Study { solvents: [], varnish, paint }, 5).draw()
+  expect drawing.has(':') and not drawing.has('.')
+}
+
 test "a region that's smaller than a cell still shows" {
   speck = outline([(61.5, 20), (61.6, 20), (61.5, 20.1)])
   expect plot_with_paint(speck, 0).draw().count("x") == 1
