@@ -130,3 +130,39 @@ test "a cell is shaded even if the outline only cuts its corner" {
 test "an outline shades the cells that it passes through, and no others" (corners: [Cuts; 3]) {
   check_outline_cells(untangled(corners.map(corner => corner.point())))
 }
+
+type SmallMargin = Length where it <= 20
+type Offset = teas.Share where it < 2
+
+// The varnish is the whole triangle, so each cell says only how it stands to the paint.
+fn check_margin_cells(paint: Region, margin: Length, offset: Offset) {
+  study = Study { solvents: [], varnish: outline([(0, 0), (100, 0), (0, 100)]), paint }
+  plot = Plot(study, margin)
+
+  // The points are 2 apart, and each line of them has both its ends on the triangle's sides.
+  for line in 0..50 {
+    polar = teas.Figure(2 * line) + offset
+    for step in 0..=51 - line {
+      point = at(polar, (teas.Figure(2 * step - 2) + offset).clamp(0, 100 - polar))
+      if plot.symbol_at(cell_of(point)) == '.' {
+        expect study.judge(point, margin) is :qualifies(_)
+      }
+    }
+  }
+
+  // A cell's corners are 1.62 from its center, though one at the end of a row reaches farther.
+  for cell, shade in plot.shades {
+    if shade is not :margin { continue }
+    is_end = cell.column == first_column(cell.row) or cell.column == last_column(cell.row)
+    clearance = helpers.length_of(paint.distance_to_outline(center_of(cell)))
+    expect clearance <= F64(margin) + if is_end { 3.2 } else { 1.62 }
+  }
+}
+
+test "a cell is drawn as clear only if all of it is, and as margin only if it's near" (
+  corners: [Cuts; 3],
+  margin: SmallMargin,
+  offset: Offset,
+) {
+  check_margin_cells(untangled(corners.map(corner => corner.point())), margin, offset)
+}
