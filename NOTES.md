@@ -22,4 +22,4 @@
 - A line ends at LF, CR LF, a lone CR, a vertical tab, a form feed, or Unicode's NEL, line separator or paragraph separator. They may be mixed, and each counts toward a message's line number.
 - A corner that repeats the one before it, or a last corner that repeats the first, is ignored.
 - On the plot, ranks 1 to 9 are digits and later ones are `*`. The first 25 solvents are letters, skipping X, and later ones are `@`. A cell shows its best candidate, or else its first solvent.
-- A cell is shaded as part of a region if the outline passes through it, so regions look a little larger than they are. The list doesn't depend on the plot.
+- A cell is shaded as part of a region if the outline passes through it, and as margin if any of it is within the margin. So regions and the margin look a little larger than they are, and a candidate's mark may sit among the margin's cells. The list doesn't depend on the plot.

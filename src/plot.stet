@@ -2,7 +2,7 @@
 // dispersion at the bottom right.
 import ./ladder { Study }
 import ./region { Region }
-import ./teas { Distance, Length, Point, side }
+import ./teas { Length, Point, side }
 
 // A character is about twice as tall as it's wide, so these look equilateral, and fit in 80
 // columns with their labels. Both divide by 10, so that the labels fall on whole cells.
@@ -33,7 +33,7 @@ table shade_of(in_varnish: Bool, in_paint: Bool, is_near_paint: Bool) -> Shade? 
 pub type Plot { shades: Map<Cell, Shade>, marks: Map<Cell, Char> }
 
 // A cell counts as part of a region if the outline passes through it, so that a thin region can't
-// vanish between the cells' centers.
+// vanish between the cells' centers. Likewise, it's in the margin if any of it is.
 pub fn Plot.new(study: Study, margin: Length) -> Plot {
   varnish_outline = outline_cells(study.varnish)
   paint_outline = outline_cells(study.paint)
@@ -45,7 +45,7 @@ pub fn Plot.new(study: Study, margin: Length) -> Plot {
       shade = shade_of(
         varnish_outline.has(cell) or study.varnish.contains(center),
         paint_outline.has(cell) or study.paint.contains(center),
-        not study.paint.distance_to_outline(center).exceeds(Distance.of(margin)),
+        bounds_of(cell).gap_to(study.paint) <= F64(margin),
       )
       if shade is some(found) { shades[cell] = found }
     }
@@ -150,4 +150,60 @@ fn column_at_border(low: Point, high: Point, half_rows: Int) -> Int {
   climbed = (half_rows * side - 2 * height * low.polar).clamp(0, rise)
   across = doubled_across(low) * (rise - climbed) + doubled_across(high) * climbed
   nearest(across * width, 2 * side * rise)
+}
+
+// A place on paper, where the triangle's sides are 100 long. A cell's corners fall between ticks,
+// and may be beyond the triangle, so they can't be Points.
+data Place { x: F64, y: F64 }
+
+fn place_of(point: Point) -> Place {
+  Place {
+    x: F64(doubled_across(point)) * 50.0 / F64(side),
+    y: F64(point.polar) * paper_height / F64(side),
+  }
+}
+
+const paper_height = 50.0 * F64(3).sqrt()
+
+fn Place.distance_to(self, other: Place) -> F64 { (other.x - @x).hypot(other.y - @y) }
+
+fn Place.distance_to_edge(self, start: Place, end: Place) -> F64 {
+  (dx, dy) = (end.x - start.x, end.y - start.y)
+  along = (((@x - start.x) * dx + (@y - start.y) * dy) / (dx * dx + dy * dy)).clamp(0.0, 1.0)
+  @distance_to(Place { x: start.x + along * dx, y: start.y + along * dy })
+}
+
+data Bounds { left: F64, right: F64, bottom: F64, top: F64 }
+
+// A point on a border belongs to the cell above it or to its right. Moving the borders back by this
+// much of a cell, which is far less than a tick, keeps rounding from deciding that.
+const nudge = 0.000_000_1
+
+// A cell at the end of a row also stands for what's beyond it, which is less than a column wide.
+fn bounds_of(cell: Cell) -> Bounds {
+  to_left = if cell.column == first_column(cell.row) { 1.5 } else { 0.5 }
+  to_right = if cell.column == last_column(cell.row) { 1.5 } else { 0.5 }
+  (column, row) = (F64(cell.column) - nudge, F64(cell.row) - nudge)
+  Bounds {
+    left: (column - to_left) * 100.0 / F64(width),
+    right: (column + to_right) * 100.0 / F64(width),
+    bottom: (row - 0.5) * paper_height / F64(height),
+    top: (row + 0.5) * paper_height / F64(height),
+  }
+}
+
+// The distance to an outline that doesn't pass through. It ends at a corner of one or the other.
+fn Bounds.gap_to(self, region: Region) -> F64 {
+  var gap = F64.infinity()
+  for index in 0..region.corners.size {
+    edge = region.edge(index)
+    (start, end) = (place_of(edge.start), place_of(edge.end))
+    facing = Place { x: start.x.clamp(@left, @right), y: start.y.clamp(@bottom, @top) }
+    gap = min(gap, facing.distance_to(start))
+    for (x, y) in [(@left, @bottom), (@left, @top), (@right, @bottom), (@right, @top)] {
+      gap = min(gap, Place { x, y }.distance_to_edge(start, end))
+    }
+  }
+
+  gap
 }

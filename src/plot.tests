@@ -62,6 +62,11 @@ test "varnish that's all within the margin is never drawn as clear of the paint"
   expect drawing.has(':') and not drawing.has('.')
 }
 
+// Its lowest edge runs along the border between two rows.
+test "a margin of 0 shades nothing" {
+  expect not plot_with_paint(outline([(15, 10), (60, 10), (15, 55)]), 0).draw().has(':')
+}
+
 test "a region that's smaller than a cell still shows" {
   speck = outline([(61.5, 20), (61.6, 20), (61.5, 20.1)])
   expect plot_with_paint(speck, 0).draw().count("x") == 1
