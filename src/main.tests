@@ -109,6 +109,14 @@ test "a recipe of three is in the input's order, and its figures are rounded" wi
   })
 }
 
+test "a ready-made mixture's name isn't taken for two ingredients" with scenarios {
+  with_tool(() => {
+    premixed = study.replace("Harsh", "Ethanol + 10% Water")
+    expect findings("--margin 5 --step 25", premixed)
+      .ends_with("50% Mild + 50% \"Ethanol + 10% Water\"")
+  })
+}
+
 test "the plot has the candidates' marks, and a solvent under one takes its mark" with scenarios {
   with_tool(() => {
     with_neat = study.replace("Mild 80 20 0", "Mild 70 20 10")
