@@ -76,3 +76,47 @@ test "the key names each shade" {
     .lines()
     .has(". varnish, clear of paint   : varnish, in the margin   # varnish and paint   x paint")
 }
+
+// Pieces of names, most of which are also pieces of a recipe.
+table Piece | text: Str {
+  word      | "Ethanol"
+  space     | " "
+  plus      | "+"
+  joiner    | " + "
+  percent   | "10% "
+  quote     | "\""
+}
+
+// Reads a recipe as a person would, for whom any plus outside quotes begins another ingredient.
+fn read_recipe(text: Str) -> List<(Text, Text)> {
+  var ingredients: List<Text> = [""], is_quoted = false
+  for char in text.chars {
+    if char == '"' { is_quoted = not is_quoted }
+    if char == '+' and not is_quoted {
+      ingredients.push("")
+    } else {
+      ingredients[ingredients.size - 1].push_char(char)
+    }
+  }
+
+  ingredients.map(ingredient => {
+    (percent, name) = ingredient.trim().cut_text("% ")
+    (Text(percent), unquoted(name else ""))
+  })
+}
+
+fn unquoted(name: Str) -> Text {
+  inner = name.strip_prefix("\"")?.strip_suffix("\"") else return Text(name)
+  inner.replace("\"\"", "\"")
+}
+
+test "a recipe reads as its own ingredients, whatever they're called" (pieces: [List<Piece>; 3]) {
+  names = pieces.map(name => Text(name.map(piece => piece.text).join("").trim()))
+  if names.any(name => name.is_empty()) { return }  // The input refuses a solvent with no name.
+
+  solvents = names.map(name => Solvent { name, shares: shares(0, 0) })
+  percents = [20, 30, 50]
+  blend = Blend { parts: List.filled_by(3, n => blends.Part { solvent: n, percent: percents[n] }) }
+  expect read_recipe(recipe(blend, solvents))
+    == List.filled_by(3, n => ("{percents[n]}", copy names[n]))
+}
