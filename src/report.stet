@@ -79,7 +79,16 @@ fn share_cells(point: teas.Point) -> List<Text> {
 }
 
 fn recipe(blend: Blend, solvents: [Solvent]) -> Text {
-  blend.parts.map(part => "{part.percent}% {solvents[part.solvent].name}").join(" + ")
+  blend.parts
+    .map(part => "{part.percent}% {as_ingredient(solvents[part.solvent].name)}")
+    .join(" + ")
+}
+
+// A plus in a name would look like the start of another ingredient.
+fn as_ingredient(name: Str) -> Text {
+  if not name.has('+') and not name.has('"') { return name }
+  escaped = name.replace("\"", "\"\"")
+  "\"{escaped}\""
 }
 
 fn short(length: Length) -> Text { length.text().without_trailing_zeros() }
