@@ -24,6 +24,11 @@ test "names that differ only at the end are different solvents" {
   expect parse(regions + "[solvents]\nShellsol D40 97 2 1\nShellsol D60 97 2 1").solvents.size == 2
 }
 
+test "a name that was pasted with a no-break space is still the same name" {
+  expect complaint(regions + "[solvents]\nWhite spirit 90 4 6\nWhite\u{a0}spirit 80 7 13")
+    == "line 11: there's already a solvent called \"White spirit\""
+}
+
 test "figures in a comment are never taken for a solvent's" {
   expect parse(regions + "[solvents] # mine\nEthanol 36 18 46 # was 35 19 46").solvents
     == [Solvent { name: "Ethanol", shares: shares(18, 46) }]
