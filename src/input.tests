@@ -115,6 +115,42 @@ test "every line is read and counted, however the one before it ends" (tails: [T
   expect parse(concat([text, [0xff]])) fails :on_line(13, :not_utf8)
 }
 
+// Text from a web page or a PDF has spaces that aren't ASCII, and characters that don't show.
+table Space   | text: Str {
+  plain       | " "
+  tab         | "\t"
+  no_break    | "\u{a0}"
+  thin        | "\u{2009}"
+  narrow      | "\u{202f}"
+  ideographic | "\u{3000}"
+}
+
+table Unseen    | text: Str {
+  nothing       | ""
+  soft_hyphen   | "\u{ad}"
+  zero_width    | "\u{200b}"
+  left_to_right | "\u{200e}"
+  word_joiner   | "\u{2060}"
+  byte_order    | "\u{feff}"
+}
+
+test "any kind of space parts words, and may pad a line" (space: Space) {
+  plain = " [solvents] \n \nWhite spirit 90 4 6 # mine\n{regions}"
+  expect parse(plain.replace(" ", space.text)) == parse(plain)
+}
+
+test "a solvent's name has to look different from the others, and from no name" (
+  space: Space,
+  unseen: [Unseen; 4],
+) {
+  [a, b, c, d] = unseen.map(each => each.text) else panic("there are four")
+  start = regions + "[solvents]\nWhite spirit 90 4 6\n"
+  name = "{a}Whi{b}te{space.text}{c} spirit{d}"
+  expect parse("{start}{name} 80 7 13") fails :on_line(11, :repeated_solvent(_))
+  expect parse("{start}{a}{space.text}{b} 80 7 13") fails :on_line(11, :not_a_solvent)
+  expect parse("{start}{name}s 80 7 13").solvents.size == 2
+}
+
 test "damaged input is read or refused, without a panic" (position: u16, new_byte: u8?) {
   var contents = copy "# note\n[solvents]\nEthanol 36 18.5 45.5\n{regions}".bytes
   index = Int(position) % contents.size
