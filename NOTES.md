@@ -18,7 +18,8 @@
 - Ties in clearance go to the blend with fewer solvents, then to the solvents that come first in the input, then to the one with less of its first solvent, and then of its second.
 - A recipe names its solvents in the input's order. Neat solvents count as blends. A name that has a `+` or a `"` is put in quotes, with its own quotes doubled.
 - Shares in the tables are rounded to the nearest hundredth, so a row may not total 100. Decisions use the exact values.
-- Two solvents can't have the same name, ignoring case, and a section can't appear twice. An option can't be given twice.
+- Two solvents can't have the same name, ignoring case, spacing between words and invisible characters. A section can't appear twice, and an option can't be given twice.
+- Any of Unicode's spaces, such as a no-break space, separates words and figures.
 - A line ends at LF, CR LF, a lone CR, a vertical tab, a form feed, or Unicode's NEL, line separator or paragraph separator. They may be mixed, and each counts toward a message's line number.
 - A corner that repeats the one before it, or a last corner that repeats the first, is ignored.
 - On the plot, ranks 1 to 9 are digits and later ones are `*`. The first 25 solvents are letters, skipping X, and later ones are `@`. A cell shows its best candidate, or else its first solvent.

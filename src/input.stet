@@ -92,11 +92,11 @@ fn Draft.read_line(edit self, bytes: [u8]) {
 
   // Files may have been joined, so a byte-order mark can begin any line.
   (before_comment, _) = text.trim_prefix("\u{feff}").cut('#')
-  line = before_comment.trim()
+  line = unicode.trim(before_comment)
   if line.is_empty() { return }
   if line.starts_with("[") and line.ends_with("]") { return @open_section(line) }
 
-  words = line.words().list()
+  words = unicode.words(line)
   section = @sections.last() else fail Problem.no_section
   match section {
     :solvents => @add_solvent(words)
@@ -117,8 +117,20 @@ fn Draft.add_solvent(edit self, words: [Str]) {
   [_, .., dispersion, polar, hydrogen] = words else fail Problem.not_a_solvent
   shares = read_shares(dispersion, polar, hydrogen)
   name = words[..words.size - 3].join(" ")
-  if not @name_keys.add(unicode.name_key(name)) { fail Problem.repeated_solvent(name) }
+  key = key_of(name)
+  if key.is_empty() { fail Problem.not_a_solvent }
+  if not @name_keys.add(key) { fail Problem.repeated_solvent(name) }
   @solvents.push(Solvent { name, shares })
+}
+
+// A recipe has only the name to say which solvent it means, so what doesn't show doesn't count.
+fn key_of(name: Str) -> Text {
+  var visible = ""
+  for char in name.chars {
+    if not unicode.is_default_ignorable(char) { visible.push_char(char) }
+  }
+
+  unicode.name_key(unicode.words(visible).join(" "))
 }
 
 fn read_corner(words: [Str]) -> Point {
