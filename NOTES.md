@@ -5,6 +5,9 @@
 - **Is a mixture at exactly the margin "within" it?** Here it is, so it isn't listed.
 - **Is a mixture on an outline inside that region?** Here it is, for both regions. So one on the varnish's outline may be listed, and one on the paint's never is, even with a margin of 0.
 - **What of published figures that total 99 or 101?** They're refused and not rescaled, since the tool can't tell rounding from a typing mistake.
+- **Should the report repeat the outlines that it read?** Here it only draws them. A file that has lost its last lines can still be valid, with a smaller paint region: without its last corner, the example has 381 candidates at a margin of 5, and not 338. Listing or counting the corners would help the user notice.
+- **May a solvent's name contain figures?** Here it may, as in "Shellsol D 40", and the last three are its shares. So two solvents typed on one line become one, called "White spirit 90 4 6 Toluene", and only that name in the report shows it. The alternative is to refuse a name that has three shares in it.
+- **Should "No mixture qualifies" suggest finer steps?** Here it doesn't, though they may find one: with a margin of 20.8, the example has no candidate in steps of 10%, and has some in steps of 1%.
 
 ## Rules that must always hold
 1. Every mixture that I'm offered lies in the varnish region.

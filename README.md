@@ -20,7 +20,7 @@ It draws the triangle, counts the blends that were ruled out and why, and ends w
 | `--ingredients N` | The most solvents in one blend, from 1 to 3 | 3 |
 | `--top N` | The most candidates to list | 10 |
 
-The exit code is 0 for a report, even one that says no mixture qualifies, 2 for bad input or options, and 3 if the output couldn't be written. Thirty solvents in 1% steps make 20 million blends, and take about six seconds.
+The exit code is 0 for a report, even one that says no mixture qualifies, 2 for bad input or options, and 3 if the output couldn't be written, or 141 if a pipe's reader has gone. Thirty solvents in 1% steps make 20 million blends, and take about six seconds.
 
 ## The input
 Name a file, or send it to standard input. It has three sections, in any order:
@@ -59,10 +59,10 @@ It's also proved that:
 The proofs begin once the text has been read as figures, and stop before the list is turned into text. They're about runs that finish.
 
 ## What's only tested
-- Reading the input and options. That includes dropping repeated corners, and which two edges a tangled outline's message names. Those two are compared with a separate model, on every short list of corners on a small grid.
-- The printed list, and the message that nothing qualifies. Tests run the command on generated studies, read each row back, and check it against its own printed recipe with a separate floating-point model.
+- Reading the input and options, with any mix of line endings and spaces, and refusing a repeated name. Dropping repeated corners, and which two edges a tangled outline's message names, are compared with a separate model, on every short list of corners on a small grid.
+- The printed list, and the message that nothing qualifies. Tests run the command on generated studies, read each row back, and check it against its own printed recipe with a separate floating-point model. Recipes are also read back with names that resemble recipes.
 - The summary's counts of blends, against a plain search.
-- The plot: its shading, its marks and the numbers along its sides.
+- The plot: its shading, its marks and the numbers along its sides. That includes drawing a cell as clear of the paint only if all of it is beyond the margin.
 - The exit codes, and that a search of 20 million blends finishes.
 
 Overflow and indexes are checked as the program runs, wherever the compiler hasn't ruled them out.
