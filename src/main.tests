@@ -23,6 +23,8 @@ const study = """
   10 0 90
   """
 
+const portrait: [u8] = embed "../examples/portrait.txt"
+
 fn with_tool(scene: fn()) {
   scenarios.run(main, autostart: false, files: [("in", study)], scene)
 }
@@ -150,6 +152,17 @@ test "a comment that ends in a lone CR doesn't take a corner from the paint" wit
     annotated = study.replace("30 40 30", "# from the second swab\r30 40 30")
     expect not findings("--margin 5 --step 25", annotated).contains("100% Harsh")
     expect findings("--margin 5", annotated) == findings("in --margin 5")
+  })
+}
+
+test "two solvents on one line are refused, and neither goes untried" with scenarios {
+  with_tool(() => {
+    two_columns = portrait.utf8_lossy().replace("6\nToluene", "6    Toluene")
+    expect run_command("--margin 20.5", input: two_columns) == CommandResult {
+      exit_code: 2,
+      stderr: "solvent-ladder: line 5: the name has three shares in it;"
+        + " give each solvent its own line\n",
+    }
   })
 }
 
