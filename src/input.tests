@@ -151,6 +151,60 @@ test "a solvent's name has to look different from the others, and from no name" 
   expect parse("{start}{name}s 80 7 13").solvents.size == 2
 }
 
+// Words of a name, many of which are figures or look like them.
+table Word    | text: Str | is_share: Bool {
+  plain       | "ether"   | false
+  grade       | "D40"     | false
+  too_large   | "100.01"  | false
+  too_precise | "1.234"   | false
+  negative    | "-5"      | false
+  zero        | "0"       | true
+  whole       | "40"      | true
+  decimal     | "99.75"   | true
+  signed      | "+100"    | true
+  exponent    | "9e1"     | true
+}
+
+type Name = List<Word> where 1 <= it.size <= 6
+
+fn spelled(name: [Word]) -> Text { name.map(word => word.text).join(" ") }
+
+// The ways in which a table may print a solvent's shares.
+type Spelling = short | padded | signed | exponent
+
+fn Spelling.of(self, figures: teas.Shares) -> Text {
+  [figures.dispersion, figures.polar, figures.hydrogen]
+    .map(share => match self {
+      :short => share.text().without_trailing_zeros()
+      :padded => "0{share}0"
+      :signed => "+{share}"
+      :exponent => "{share.units}e-2"
+    })
+    .join(" ")
+}
+
+data Entry { name: Name, figures: Cuts, spelling: Spelling }
+type Columns = List<Entry> where 2 <= it.size <= 4
+
+test "solvents that share a line are never taken for one" (columns: Columns, space: Space) {
+  entries = columns.map(each => "{spelled(each.name)} {each.spelling.of(each.figures.shares())}")
+  line = entries.join(" ").replace(" ", space.text)
+  expect complaint("{regions}[solvents]\n{line}")
+    == "line 10: the name has three shares in it; give each solvent its own line"
+}
+
+test "a solvent is read as written, unless its name has three shares in a row" (entry: Entry) {
+  (name, figures) = (spelled(entry.name), entry.figures.shares())
+  text = "{regions}[solvents]\n{name} {entry.spelling.of(figures)}"
+  pattern = entry.name.map(word => if word.is_share { "#" } else { "a" }).join("")
+  if pattern.contains("###") {
+    expect complaint(text)
+      == "line 10: the name has three shares in it; give each solvent its own line"
+  } else {
+    expect parse(text).solvents == [Solvent { name, shares: figures }]
+  }
+}
+
 test "damaged input is read or refused, without a panic" (position: u16, new_byte: u8?) {
   var contents = copy "# note\n[solvents]\nEthanol 36 18.5 45.5\n{regions}".bytes
   index = Int(position) % contents.size
