@@ -6,7 +6,6 @@
 - **Is a mixture on an outline inside that region?** Here it is, for both regions. So one on the varnish's outline may be listed, and one on the paint's never is, even with a margin of 0.
 - **What of published figures that total 99 or 101?** They're refused and not rescaled, since the tool can't tell rounding from a typing mistake.
 - **Should the report repeat the outlines that it read?** Here it only draws them. A file that has lost its last lines can still be valid, with a smaller paint region: without its last corner, the example has 381 candidates at a margin of 5, and not 338. Listing or counting the corners would help the user notice.
-- **May a solvent's name contain figures?** Here it may, as in "Shellsol D 40", and the last three are its shares. So two solvents typed on one line become one, called "White spirit 90 4 6 Toluene", and only that name in the report shows it. The alternative is to refuse a name that has three shares in it.
 - **Should "No mixture qualifies" suggest finer steps?** Here it doesn't, though they may find one: with a margin of 20.8, the example has no candidate in steps of 10%, and has some in steps of 1%.
 
 ## Rules that must always hold
@@ -16,11 +15,13 @@
 4. The mixtures with the most clearance come first, and a clearance is never overstated.
 5. I'm told that nothing qualifies only when no blend that was tried does, and my margin is never changed.
 6. Figures or outlines that make no sense are refused, and never guessed at.
+7. A line with two solvents' names and shares is never taken for one solvent.
 
 ## Other rules
 - Ties in clearance go to the blend with fewer solvents, then to the solvents that come first in the input, then to the one with less of its first solvent, and then of its second.
 - A recipe names its solvents in the input's order. Neat solvents count as blends. A name that has a `+` or a `"` is put in quotes, with its own quotes doubled.
 - Shares in the tables are rounded to the nearest hundredth, so a row may not total 100. Decisions use the exact values.
+- A name is what stands before a line's last three words. It's refused if it has three words in a row that would each be accepted as a share, whatever they total. A mistake in the line's own shares is reported first.
 - Two solvents can't have the same name, ignoring case, spacing between words and invisible characters. A section can't appear twice, and an option can't be given twice.
 - Any of Unicode's spaces, such as a no-break space, separates words and figures.
 - A line ends at LF, CR LF, a lone CR, a vertical tab, a form feed, or Unicode's NEL, line separator or paragraph separator. They may be mixed, and each counts toward a message's line number.

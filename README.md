@@ -40,7 +40,7 @@ Name a file, or send it to standard input. It has three sections, in any order:
     26  50  24
     32  20  48
 
-A line's three shares have up to two decimal places, and total exactly 100. A region is three or more corners, in order around its outline. It may be concave, but may not cross or touch itself. A `#` begins a comment, which runs to the end of its line.
+A line's three shares have up to two decimal places, and total exactly 100. Each solvent needs its own line, so a name may not have three words in a row that could each be a share, whatever they total. "Shellsol D 40" and "Petroleum ether 40 60" are fine. A region is three or more corners, in order around its outline. It may be concave, but may not cross or touch itself. A `#` begins a comment, which runs to the end of its line.
 
 ## What's proved
 For any solvents, regions, margin and options, these hold of the list that the search returns:
@@ -59,7 +59,7 @@ It's also proved that:
 The proofs begin once the text has been read as figures, and stop before the list is turned into text. They're about runs that finish.
 
 ## What's only tested
-- Reading the input and options, with any mix of line endings and spaces, and refusing a repeated name. Dropping repeated corners, and which two edges a tangled outline's message names, are compared with a separate model, on every short list of corners on a small grid.
+- Reading the input and options, with any mix of line endings and spaces, and refusing a repeated name or two solvents on one line. Dropping repeated corners, and which two edges a tangled outline's message names, are compared with a separate model, on every short list of corners on a small grid.
 - The printed list, and the message that nothing qualifies. Tests run the command on generated studies, read each row back, and check it against its own printed recipe with a separate floating-point model. Recipes are also read back with names that resemble recipes.
 - The summary's counts of blends, against a plain search.
 - The plot: its shading, its marks and the numbers along its sides. That includes drawing a cell as clear of the paint only if all of it is beyond the margin.

@@ -21,6 +21,7 @@ pub type Problem =
   | not_a_corner
   | bad_share(Text)
   | bad_total(Figure)
+  | shares_in_name
   | repeated_solvent(Text)
 
 pub fn Mistake.message(self) -> Text {
@@ -45,6 +46,7 @@ fn Problem.message(self) -> Text {
     :not_a_corner => "expected three shares: dispersion, polar and hydrogen bonding"
     :bad_share(word) => "\"{word}\" isn't a share from 0 to 100 with at most two decimal places"
     :bad_total(total) => "the shares total {total.text().without_trailing_zeros()}, not 100"
+    :shares_in_name => "the name has three shares in it; give each solvent its own line"
     :repeated_solvent(name) => "there's already a solvent called \"{name}\""
   }
 }
@@ -116,11 +118,18 @@ fn Draft.open_section(edit self, heading: Str) {
 fn Draft.add_solvent(edit self, words: [Str]) {
   [_, .., dispersion, polar, hydrogen] = words else fail Problem.not_a_solvent
   shares = read_shares(dispersion, polar, hydrogen)
-  name = words[..words.size - 3].join(" ")
+  name_words = words[..words.size - 3]
+  if has_three_shares(name_words) { fail Problem.shares_in_name }
+  name = name_words.join(" ")
   key = key_of(name)
   if key.is_empty() { fail Problem.not_a_solvent }
   if not @name_keys.add(key) { fail Problem.repeated_solvent(name) }
   @solvents.push(Solvent { name, shares })
+}
+
+// Three in a row are most likely another solvent's, from a table that was printed in columns.
+fn has_three_shares(words: [Str]) -> Bool {
+  words.split_where(word => as_share(word) is none).any(run => run.size >= 3)
 }
 
 // A recipe has only the name to say which solvent it means, so what doesn't show doesn't count.
@@ -145,7 +154,6 @@ fn read_shares(first: Str, second: Str, third: Str) -> Shares {
   Shares { dispersion, polar, hydrogen }
 }
 
-fn read_share(word: Str) -> Share {
-  figure = Figure.read(word) else fail Problem.bad_share(word)
-  Share.of(figure) else fail Problem.bad_share(word)
-}
+fn read_share(word: Str) -> Share { as_share(word) else fail Problem.bad_share(word) }
+
+fn as_share(word: Str) -> Share? { Share.of(try Figure.read(word)) }

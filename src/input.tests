@@ -35,6 +35,23 @@ test "figures in a comment are never taken for a solvent's" {
   expect parse(regions + "[solvents]\nBlend #2 36 18 46") fails :on_line(10, :not_a_solvent)
 }
 
+test "a name may have two shares in a row, but not three, whatever they total" {
+  name = each("Petroleum ether 40 60", "Mix 1 2 and 3 4", "Naphtha 100 140 60")
+  expect parse("{regions}[solvents]\n{name} 98 1 1").solvents
+    == [Solvent { name, shares: shares(1, 1) }]
+
+  refused = each("Acetone 47.5 32 21 Ethanol", "Ethanol 35 19 46", "1 2 3")
+  expect complaint("[solvents]\nWhite spirit 90 4 6\n{refused} 36 18 46")
+    == "line 3: the name has three shares in it; give each solvent its own line"
+}
+
+test "a line's own shares are checked before its name" {
+  start = "[solvents]\nWhite spirit 90 4 6 Toluene"
+  expect complaint("{start} 80 7 12") == "line 2: the shares total 99, not 100"
+  expect complaint("{start} 80 7")
+    == "line 2: \"Toluene\" isn't a share from 0 to 100 with at most two decimal places"
+}
+
 test "a mistake in a line is reported with its number" {
   expect complaint("Ethanol 36 18 46")
     == "line 1: expected [solvents], [varnish] or [paint] before this line"
