@@ -5,13 +5,17 @@ Plots solvent mixtures on a Teas triangle, and lists the ones that should dissol
     stet build
     tmp/main examples/portrait.txt --margin 5
 
-It draws the triangle, counts the blends that were ruled out and why, and ends with the list:
+It draws the triangle, repeats the solvents and outlines that it read, counts the blends that were ruled out and why, and ends with the list:
 
     Rank  Mark  Clearance  Disp.  Polar  Hydr.  By volume
        1     1      20.71  79.20   6.80  14.00  80% White spirit + 20% Ethanol
        2     1      20.58  79.20   7.10  13.70  70% White spirit + 10% Toluene + 20% Isopropanol
 
 *Clearance* is the distance to the nearest point of the paint's outline, on an equilateral triangle whose sides are 100 long. It's shown rounded down. *Mark* is the character to look for on the plot, which mixtures and solvents that are close together share.
+
+Check the outlines' corners against your own, since a file that has lost its last lines can still be valid:
+
+    Paint outline, 6 corners: (58 27 15) (44 46 10) (26 50 24) (20 30 50) (32 20 48) (48 22 30)
 
 | Option | Meaning | Default |
 |-|-|-|
@@ -61,6 +65,7 @@ The proofs begin once the text has been read as figures, and stop before the lis
 ## What's only tested
 - Reading the input and options, with any mix of line endings and spaces, and refusing a repeated name or two solvents on one line. Dropping repeated corners, and which two edges a tangled outline's message names, are compared with a separate model, on every short list of corners on a small grid.
 - The printed list, and the message that nothing qualifies. Tests run the command on generated studies, read each row back, and check it against its own printed recipe with a separate floating-point model. Recipes are also read back with names that resemble recipes.
+- The printed outlines. The same tests read their corners back, and compare them with those that the rows were checked against.
 - The summary's counts of blends, against a plain search.
 - The plot: its shading, its marks and the numbers along its sides. That includes drawing a cell as clear of the paint only if all of it is beyond the margin.
 - The exit codes, and that a search of 20 million blends finishes.

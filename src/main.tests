@@ -29,11 +29,16 @@ fn with_tool(scene: fn()) {
   scenarios.run(main, autostart: false, files: [("in", study)], scene)
 }
 
-// The report, from its summary on.
-fn findings(arguments: Str, input: Str = "") -> Text {
+fn report_of(arguments: Str, input: Str) -> Text {
   result = run_command(arguments, input: input)
   expect result.exit_code == 0 and result.stderr == ""
-  (_, some(rest)) = result.stdout.cut_text("Tried ") else panic("every report has a summary")
+  result.stdout
+}
+
+// The report, from its summary on.
+fn findings(arguments: Str, input: Str = "") -> Text {
+  report = report_of(arguments, input)
+  (_, some(rest)) = report.cut_text("Tried ") else panic("every report has a summary")
   "Tried {rest.trim_end()}"
 }
 
@@ -81,6 +86,50 @@ test "the summary has each count beside its reason, and the options as given" wi
       "  9  in the varnish region, and more than 7.25 from the paint region",
     ]
     expect findings("in --margin 28.05").ends_with("a safety margin of 28.05.")
+  })
+}
+
+test "the outlines are repeated as they were used, with candidates or without" with scenarios {
+  paint_first = """
+    [paint]
+    58 27 15
+    58 27 15
+    26.00 50 24
+    32.50 20 47.5
+    48 22 30
+    58 27 15
+    [solvents]
+    Shellsol D 40  96 2 2
+    Ethanol  36 18 46
+    [varnish]
+    8e1 +6 14
+    44.25 37.75 18
+    36 14 50
+    60 0 40
+    """
+  margin = each(2, 100)
+  with_tool(() => {
+    report = report_of("--margin {margin}", paint_first)
+    expect report.contains("No mixture qualifies") == (margin == 100)
+    expect report.contains("""
+      46.00  Ethanol
+
+      Varnish outline, 4 corners: (80 6 14) (44.25 37.75 18) (36 14 50) (60 0 40)
+      Paint outline, 4 corners: (58 27 15) (26 50 24) (32.5 20 47.5) (48 22 30)
+
+      Tried 11 blends
+      """)
+  })
+}
+
+test "a file that has lost its last line shows a corner fewer" with scenarios {
+  with_tool(() => {
+    kept = "(58 27 15) (44 46 10) (26 50 24) (20 30 50) (32 20 48)"
+    whole = portrait.utf8_lossy()
+    expect report_of("--margin 5", whole).lines().has("Paint outline, 6 corners: {kept} (48 22 30)")
+    expect report_of("--margin 5", whole.trim_suffix("48  22  30\n"))
+      .lines()
+      .has("Paint outline, 5 corners: {kept}")
   })
 }
 
@@ -239,6 +288,24 @@ fn read_rows(report: Str, solvents: [Solvent]) -> List<Row> {
   rows.lines().map(line => read_row(line, solvents))
 }
 
+// The corners on the report's line for this material, which has to count them.
+fn read_outline(report: Str, material: Str) -> List<Point> {
+  (_, some(rest)) = report.cut_text("\n{material} outline, ") else panic("it's in every report")
+  (count, some(listed)) = rest.lines()[0].cut_text(" corners: ") else panic("it has a count")
+  corners =
+    listed.split_text(") (").map(corner => read_corner(corner.trim_chars("(").trim_chars(")")))
+  expect count == "{corners.size}"
+  corners
+}
+
+fn read_corner(text: Str) -> Point {
+  ticks = text.words().map(word => {
+    (read_figure(word) * 10_000.0).round().to_int() else panic("{word} isn't a share")
+  })
+
+  Point { dispersion: ticks[0], polar: ticks[1], hydrogen: ticks[2] }
+}
+
 // What a conservator could work out with a ruler, from the input alone.
 data Paper { solvents: List<Solvent>, varnish: List<Point>, paint: List<Point>, margin: Length }
 
@@ -264,7 +331,9 @@ fn Paper.clearance(self, recipe: [Int]) -> F64? {
 
 fn Paper.check(self, step: Step, ingredients: Ingredients, top: Limit) {
   options = "--margin {@margin} --step {step} --ingredients {ingredients} --top {top}"
-  report = findings(options, @input())
+  report = report_of(options, @input())
+  expect read_outline(report, "Varnish") == @varnish and read_outline(report, "Paint") == @paint
+
   rows = read_rows(report, @solvents)
   recipes = all_recipes(@solvents.size, step, ingredients)
   best = recipes.filter_map(recipe => @clearance(recipe)).sorted_by(clearance => -clearance)

@@ -3,6 +3,7 @@ import unicode
 import ./blends { Blend, Plan, Solvent }
 import ./ladder { Ladder, Study, Tally }
 import ./plot { Plot, Shade }
+import ./region { Region }
 import ./teas { Length }
 
 const solvent_symbols = "ABCDEFGHIJKLMNOPQRSTUVWYZ"  // X would look like the paint's shading.
@@ -19,7 +20,9 @@ pub fn render(study: Study, margin: Length, plan: Plan, ladder: Ladder) -> Text 
   }
 
   solvents = solvent_table(study.solvents, edit plot)
-  [plot.draw(), shade_key(), solvents, summary_of(ladder.tally, margin, plan), findings].join("\n")
+  outlines = outline_line("Varnish", study.varnish) + outline_line("Paint", study.paint)
+  summary = summary_of(ladder.tally, margin, plan)
+  [plot.draw(), shade_key(), solvents, outlines, summary, findings].join("\n")
 }
 
 fn shade_key() -> Text {
@@ -35,6 +38,13 @@ fn solvent_table(solvents: [Solvent], edit plot: Plot) -> Text {
   }
 
   unicode.format_table(rows, [:right; 4])
+}
+
+// A file that has lost a corner may still be valid, and corners can't be counted on the plot.
+fn outline_line(material: Str, region: Region) -> Text {
+  count = region.corners.size.with_noun("corner", "corners")
+  corners = region.corners.map(corner => "({corner})").join(" ")
+  "{material} outline, {count}: {corners}\n"
 }
 
 fn summary_of(tally: Tally, margin: Length, plan: Plan) -> Text {

@@ -27,6 +27,10 @@ BEGIN {
 # There are 30 neat solvents, 435 pairs in 99 ratios, and 4,060 triples in 4,851.
 grep -q '^Tried 19,738,155 blends' out
 
+# Each outline is one line, however long.
+grep -Eq '^Varnish outline, 24 corners:( \([0-9. ]+\)){24}$' out
+grep -Eq '^Paint outline, 24 corners:( \([0-9. ]+\)){24}$' out
+
 sed '1,/^Rank/d' out | awk '{ print $3 }' > clearances
 test "$(wc -l < clearances)" -eq 1000
 LC_ALL=C sort -c -s -r -n clearances
