@@ -17,6 +17,8 @@ Check the outlines' corners against your own, since a file that has lost its las
 
     Paint outline, 6 corners: (58 27 15) (44 46 10) (26 50 24) (20 30 50) (32 20 48) (48 22 30)
 
+If no mixture qualifies, it says so and keeps your margin. It suggests `--step 1` if that would try more blends.
+
 | Option | Meaning | Default |
 |-|-|-|
 | `--margin N` | A mixture's clearance has to be more than this, from 0 to 100 | none: it's required |
@@ -58,13 +60,14 @@ It's also proved that:
 - The search gets the study that was read, and the margin and options that the command line was read as. The report is given that search's list, with the same study, margin and steps.
 - An outline is accepted just when, with its repeated corners dropped, it has at least three and doesn't cross, touch or retrace itself.
 - Rounding a clearance down never overstates it, and loses less than 0.01. Rounding a share gives the nearest hundredth.
+- The condition for suggesting finer steps holds just when `--step 1` would try a blend that your steps don't. Printing the suggestion is only tested.
 - Placing a blend and judging it can't overflow.
 
 The proofs begin once the text has been read as figures, and stop before the list is turned into text. They're about runs that finish.
 
 ## What's only tested
 - Reading the input and options, with any mix of line endings and spaces, and refusing a repeated name or two solvents on one line. Dropping repeated corners, and which two edges a tangled outline's message names, are compared with a separate model, on every short list of corners on a small grid.
-- The printed list, and the message that nothing qualifies. Tests run the command on generated studies, read each row back, and check it against its own printed recipe with a separate floating-point model. Recipes are also read back with names that resemble recipes.
+- The printed list, and the message that nothing qualifies, with its suggestion. Tests run the command on generated studies, read each row back, and check it against its own printed recipe with a separate floating-point model. Recipes are also read back with names that resemble recipes.
 - The printed outlines. The same tests read their corners back, and compare them with those that the rows were checked against.
 - The summary's counts of blends, against a plain search.
 - The plot: its shading, its marks and the numbers along its sides. That includes drawing a cell as clear of the paint only if all of it is beyond the margin.

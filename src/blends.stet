@@ -73,6 +73,20 @@ pub proof fn order_is_total(plan: Plan, solvent_count: Size, a: Blend, b: Blend)
   claim a == b or precedes(a, b) or precedes(b, a)
 }
 
+// Whether steps of 1% would reach a blend that this plan doesn't.
+pub fn Plan.has_finer_blends(self, solvent_count: Size) -> Bool {
+  spec finest = Plan { step: 1, max_ingredients: @max_ingredients }
+  claim result == any blend: Blend {
+    finest.includes(blend, solvent_count) and not @includes(blend, solvent_count)
+  }
+
+  // If there's any such blend, then 1% of the first solvent in the second is one.
+  spec dilute = pair(0, 1, 1)
+  prove if @max_ingredients > 1 and solvent_count >= 2 { finest.includes(dilute, solvent_count) }
+  prove if @step > 1 { not @includes(dilute, solvent_count) }
+  @step > 1 and @max_ingredients > 1 and solvent_count >= 2
+}
+
 pub fn Plan.first_blend(self, solvent_count: Size) -> Blend? {
   claim if result is some(first) { @includes(first, solvent_count) }
   claim every other: Blend {

@@ -69,10 +69,42 @@ test "when nothing qualifies, it says so and keeps the margin" with scenarios {
         0  in the varnish region, and more than 28 from the paint region
 
       No mixture qualifies with a safety margin of 28.
+      Finer steps may find one: try --step 1.
       """
     expect findings("in --margin 27.99 --step 25").ends_with("75% Mild + 25% Harsh")
     expect findings("in --margin 0 --ingredients 1").ends_with("a safety margin of 0.")
   })
+}
+
+test "the finer steps that it suggests can find a mixture at the same margin" with scenarios {
+  with_tool(() => {
+    input = portrait.utf8_lossy()
+    expect findings("--margin 20.8", input)
+      .ends_with("a safety margin of 20.8.\nFiner steps may find one: try --step 1.")
+    expect findings("--margin 20.8 --step 1", input).contains("(10 of 18; --top shows more):")
+  })
+}
+
+test "finer steps are suggested just when they would try more blends" with scenarios {
+  shelf = each("", "Harsh 32 20 48\n")
+  options = "--margin 30 --ingredients {each(1, 2, 3)}"
+  step = each(1, 2, 10, 100)
+  with_tool(() => {
+    input = study.replace("Harsh 32 20 48\n", shelf)
+    report = findings("{options} --step {step}", input)
+    finest = findings("{options} --step 1", input)
+    ending = if blends_tried(finest) > blends_tried(report) {
+      "\nFiner steps may find one: try --step 1."
+    } else {
+      ""
+    }
+
+    expect report.ends_with("\nNo mixture qualifies with a safety margin of 30.{ending}")
+  })
+}
+
+fn blends_tried(summary: Str) -> Int {
+  summary.words().get(1)?.to_int() else panic("a summary begins with its count")
 }
 
 // Blends are 2.4 apart in hydrogen share, from 0 to 48.
@@ -85,7 +117,8 @@ test "the summary has each count beside its reason, and the options as given" wi
       "  3  in the varnish region, but within 7.25 of the paint region",
       "  9  in the varnish region, and more than 7.25 from the paint region",
     ]
-    expect findings("in --margin 28.05").ends_with("a safety margin of 28.05.")
+    expect findings("in --margin 28.05")
+      .ends_with("a safety margin of 28.05.\nFiner steps may find one: try --step 1.")
   })
 }
 
@@ -340,6 +373,7 @@ fn Paper.check(self, step: Step, ingredients: Ingredients, top: Limit) {
   expect rows.size == min(best.size, top)
   expect Set.of(rows.map(row => copy row.recipe)).size == rows.size
   expect report.contains("No mixture qualifies") == best.is_empty()
+  if not best.is_empty() { expect not report.contains("Finer steps") }
 
   for index, row in rows {
     expect row.rank == index + 1 and recipes.has(row.recipe)

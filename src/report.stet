@@ -14,7 +14,7 @@ pub fn render(study: Study, margin: Length, plan: Plan, ladder: Ladder) -> Text 
   // that a solvent can't hide the best one.
   var plot = Plot(study, margin)
   findings = if ladder.candidates.is_empty() {
-    "No mixture qualifies with a safety margin of {short(margin)}.\n"
+    nothing_qualifies(margin, plan, study.solvents.size)
   } else {
     "{heading_of(ladder)}\n{candidate_table(study, ladder, edit plot)}"
   }
@@ -59,6 +59,13 @@ fn summary_of(tally: Tally, margin: Length, plan: Plan) -> Text {
   rows = counts.map(((count, meaning)) => ["", count.with_commas(), meaning].list())
   "Tried {tried} of up to {solvents}, in steps of {plan.step}%:\n"
     + unicode.format_table(rows, [:left, :right])
+}
+
+// Someone who took this as final would lower the margin, and put the paint at risk.
+fn nothing_qualifies(margin: Length, plan: Plan, solvent_count: Size) -> Text {
+  verdict = "No mixture qualifies with a safety margin of {short(margin)}.\n"
+  if not plan.has_finer_blends(solvent_count) { return verdict }
+  verdict + "Finer steps may find one: try --step 1.\n"
 }
 
 fn heading_of(ladder: Ladder) -> Text {
