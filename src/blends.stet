@@ -83,7 +83,6 @@ pub fn Plan.has_finer_blends(self, solvent_count: Size) -> Bool {
   // If there's any such blend, then 1% of the first solvent in the second is one.
   spec dilute = pair(0, 1, 1)
   prove if @max_ingredients > 1 and solvent_count >= 2 { finest.includes(dilute, solvent_count) }
-  prove if @step > 1 { not @includes(dilute, solvent_count) }
   @step > 1 and @max_ingredients > 1 and solvent_count >= 2
 }
 

@@ -39,6 +39,8 @@ proof fn crossing_is_common(a: Edge, b: Edge) {
   spec on_a = Fraction { part: b.turn(a.start).abs(), whole }
   spec on_b = Fraction { part: a.turn(b.start).abs(), whole }
   prove share_at(a.start.polar, a.end.polar, on_a) == share_at(b.start.polar, b.end.polar, on_b)
+
+  // The same goes for the other share that fixes a point.
   prove share_at(a.start.hydrogen, a.end.hydrogen, on_a)
     == share_at(b.start.hydrogen, b.end.hydrogen, on_b)
 
