@@ -21,7 +21,7 @@ None.
 - Ties in clearance go to the blend with fewer solvents, then to the solvents that come first in the input, then to the one with less of its first solvent, and then of its second.
 - A recipe names its solvents in the input's order. Neat solvents count as blends. A name that has a `+` or a `"` is put in quotes, with its own quotes doubled.
 - Shares in the tables are rounded to the nearest hundredth, so a row may not total 100. Decisions use the exact values.
-- A name is what stands before a line's last three words. It's refused if it has three words in a row that would each be accepted as a share, whatever they total. A mistake in the line's own shares is reported first.
+- A name is what stands before a line's last three words. It's refused if it has three words in a row that would each be accepted as a share, whatever they total. Words such as `6,` and `6%` aren't shares, so they don't count. A mistake in the line's own shares is reported first.
 - Two solvents can't have the same name, ignoring case, spacing between words and invisible characters. A section can't appear twice, and an option can't be given twice.
 - Any of Unicode's spaces, such as a no-break space, separates words and figures.
 - A line ends at LF, CR LF, a lone CR, a vertical tab, a form feed, or Unicode's NEL, line separator or paragraph separator. They may be mixed, and each counts toward a message's line number.
