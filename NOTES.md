@@ -12,6 +12,9 @@ None.
 6. Figures or outlines that make no sense are refused, and never guessed at.
 7. A line with two solvents' names and shares is never taken for one solvent.
 8. The corners in the report are exactly those that the mixtures were judged against.
+9. With a spacing, every listed mixture is farther than it from every other, and from every patch.
+10. A blend that qualifies is left out only if it's within the spacing of a patch or of a listed mixture that ranks above it, or the list is full of mixtures that rank above it.
+11. A patch is said to qualify just when a tried blend at the same place would.
 
 ## Other rules
 - The margin and clearances are measured on a triangle whose sides are 100 long, so moving one share from one attraction to another is a distance of 1.
@@ -26,7 +29,15 @@ None.
 - Any of Unicode's spaces, such as a no-break space, separates words and figures.
 - A line ends at LF, CR LF, a lone CR, a vertical tab, a form feed, or Unicode's NEL, line separator or paragraph separator. They may be mixed, and each counts toward a message's line number.
 - A corner that repeats the one before it, or a last corner that repeats the first, is ignored.
-- Every report, with candidates or without, repeats both outlines between the solvents' table and "Tried", with an empty line before and after the pair. The varnish comes first, and each is one line, however long. The corners are in the input's order, and ignored repeats are neither shown nor counted. Their figures are exact and plain, with no trailing zeros. From 1,000 on, their count has a comma, like the report's other counts.
-- Directly under "No mixture qualifies" comes "Finer steps may find one: try --step 1.", just when that would try more blends: the step is above 1, `--ingredients` is above 1, and there are at least two solvents. The program doesn't try those steps itself.
-- On the plot, ranks 1 to 9 are digits and later ones are `*`. The first 25 solvents are letters, skipping X, and later ones are `@`. A cell shows its best candidate, or else its first solvent.
+- Every report, with candidates or without, repeats both outlines after the solvents' table, with an empty line before and after the pair. The varnish comes first, and each is one line, however long. The corners are in the input's order, and ignored repeats are neither shown nor counted. Their figures are exact and plain, with no trailing zeros. From 1,000 on, their count has a comma, like the report's other counts.
+- Directly under "No mixture qualifies" or "No new mixture" comes "Finer steps may find one: try --step 1.", just when that would try more blends: the step is above 1, `--ingredients` is above 1, and there are at least two solvents. The program doesn't try those steps itself.
+- The spacing is written and measured like the margin, and exactly the spacing counts as within it. So a spacing of 0 leaves out a blend that's at the very place of a patch or a listed mixture. A blend that's left out keeps no other out.
+- With a patch and no `--spacing`, the spacing is 0. An empty `[patches]` section changes nothing. The four counts ignore spacing and patches.
+- With a spacing, the heading says "more than N apart". Its brackets are left out if all that qualify are listed, and have "; --top shows more" just when a larger `--top` would list more. If some qualify and none is listed, "No new mixture: all that qualify are within N of a patch." replaces the list.
+- A patch may have any number of solvents, in any order, whatever `--step` and `--ingredients` are, and two patches may be the same. Its names match as repeated solvents' do. Its percentages are whole, from 1 to 100, and total 100. An unknown solvent, or one that's named twice, is refused.
+- A patch is written as the list prints a recipe, or it's refused: each percentage is digits with `%` attached and then a space, each `+` has a space on both sides, and a name is in quotes just if it has a `+` or a `"`. Any run of spaces counts as one, and invisible characters are ignored.
+- Patches may come before their solvents, so an unknown solvent is reported only when no line has another mistake.
+- If there are patches, their table comes between the outlines and "Tried", in the input's order, even when nothing qualifies. Its figures and recipes are printed as in the list.
+- A patch's verdict is the first that applies of `in paint`, `in margin`, `outside varnish` and `qualifies`, and one in the paint has `-` for its clearance. Every patch keeps its neighbors off the list, whatever its verdict.
+- On the plot, ranks 1 to 9 are digits and later ones are `*`. The first 25 solvents are capital letters and the first 25 patches are small ones, both skipping X, and later ones are `@`. A cell shows its best candidate, else its first patch, else its first solvent, and every Mark column gives what the cell shows.
 - A cell is shaded as part of a region if the outline passes through it, and as margin if any of it is within the margin. So regions and the margin look a little larger than they are, and a candidate's mark may sit among the margin's cells. The list doesn't depend on the plot.
