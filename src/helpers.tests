@@ -30,6 +30,11 @@ pub fn on_paper(point: Point) -> Spot {
   Spot { x: dispersion + polar / 2.0, y: polar * F64(3).sqrt() / 2.0 }
 }
 
+pub fn measure_between(a: Point, b: Point) -> F64 {
+  (from, to) = (on_paper(a), on_paper(b))
+  (to.x - from.x).hypot(to.y - from.y)
+}
+
 // Narrows in on the segment's nearest point, a third at a time.
 pub fn measure_to_segment(from: Spot, start: Spot, end: Spot) -> F64 {
   var low = 0.0, high = 1.0

@@ -123,6 +123,19 @@ pub spec fn ruler_between(a: Point, b: Point) -> Int {
   ruler(a, Edge { start: b, end: b }, Fraction { part: 0, whole: 1 })
 }
 
+// A ruler measures no more than `length` between the two.
+pub spec fn are_within(a: Point, b: Point, length: Length) -> Bool {
+  ticks = length.units * 100
+  ruler_between(a, b) <= 4 * ticks * ticks
+}
+
+pub fn Point.is_within(self, length: Length, other: Point) -> Bool {
+  claim result == are_within(self, other, length)
+
+  ticks = length.units * ticks_per_hundredth
+  squared_distance(self, other) <= ticks * ticks
+}
+
 // Positive if the ruler measures more than `distance`, and 0 if it measures just that.
 pub spec fn excess(point: Point, edge: Edge, place: Fraction, distance: Distance) -> Int {
   ruler(point, edge, place) * distance.denominator
