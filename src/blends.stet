@@ -161,3 +161,34 @@ fn triple(
     ],
   }
 }
+
+// One of a plan's blends in 16 bytes, so that millions can be kept. The percentages say how many
+// of the solvents count.
+pub type Packed { first: u32, second: u32, third: u32, first_percent: u8, second_percent: u8 }
+  where first_percent >= 1,
+    Int(first_percent) + Int(second_percent) <= 100,
+    first_percent == 100 or second_percent >= 1
+
+pub fn Blend.packed(self) -> Packed {
+  require 1 <= @parts.size <= 3
+  claim result.unpacked() == self
+
+  Packed {
+    first: u32(@parts[0].solvent),
+    second: u32(@parts.get(1)?.solvent else 0),
+    third: u32(@parts.get(2)?.solvent else 0),
+    first_percent: u8(@parts[0].percent),
+    second_percent: u8(@parts.get(1)?.percent else 0),
+  }
+}
+
+pub fn Packed.unpacked(self) -> Blend {
+  claim never panics
+
+  if @first_percent == 100 {
+    return Blend { parts: [Part { solvent: @first, percent: 100 }] }
+  }
+
+  if @first_percent + @second_percent == 100 { return pair(@first, @first_percent, @second) }
+  triple(@first, @first_percent, @second, @second_percent, @third)
+}

@@ -20,6 +20,7 @@ fn check_plan(solvent_count: Size, plan: Plan) {
   while next is some(blend) {
     recipes.push(recipe_of(blend, solvent_count))
     sizes.push(blend.parts.size)
+    expect blend.packed().unpacked() == blend
     next = plan.blend_after(blend, solvent_count)
   }
 

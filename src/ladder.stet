@@ -1,9 +1,10 @@
 // Decides which blends are worth a trial patch, and in what order.
-part proofs/ladder, proofs/search
+part spaced, proofs/ladder, proofs/search
 
-import ./blends { Blend, Plan, Solvent, precedes }
+import ./blends { Blend, Packed, Plan, Solvent, precedes }
 import ./region { Region, is_clearance, is_inside, is_outside }
-import ./teas { Distance, Fraction, Length, Point, is_farther }
+import ./taken { Taken }
+import ./teas { Distance, Fraction, Length, Point, are_within, is_farther }
 
 // What the user knows about their solvents and the painting.
 pub data Study { solvents: List<Solvent>, varnish: Region, paint: Region }
@@ -72,6 +73,20 @@ pub spec fn has_no_repeats(candidates: [Candidate]) -> Bool {
   }
 }
 
+pub spec fn is_spaced(candidates: [Candidate], spacing: Length) -> Bool {
+  every later in 0..candidates.size {
+    every earlier in 0..later {
+      not are_within(candidates[later].point, candidates[earlier].point, spacing)
+    }
+  }
+}
+
+pub spec fn is_crowded_out(other: Candidate, candidates: [Candidate], spacing: Length) -> Bool {
+  any listed in candidates {
+    outranks(listed, other) and are_within(other.point, listed.point, spacing)
+  }
+}
+
 // How many blends got each verdict.
 pub data Tally {
   outside_varnish: Int = 0,
@@ -82,11 +97,32 @@ pub data Tally {
 
 pub fn Tally.tried(self) -> Int { @outside_varnish + @in_paint + @within_margin + @qualified }
 
-pub type Limit = Int where it >= 1, "has to be at least 1"
-pub data Ladder { candidates: List<Candidate>, tally: Tally }
+fn Tally.count(edit self, verdict: Verdict) {
+  match verdict {
+    :outside_varnish => @outside_varnish += 1
+    :in_paint => @in_paint += 1
+    :within_margin => @within_margin += 1
+    :qualifies(_) => @qualified += 1
+  }
+}
 
-// Finds the `limit` candidates that have the most clearance.
-pub fn search(study: Study, margin: Length, plan: Plan, limit: Limit) -> Ladder {
+pub type Limit = Int where it >= 1, "has to be at least 1"
+
+pub data Ladder {
+  candidates: List<Candidate>,
+  tally: Tally,
+  spacing: Length? = none,
+  has_more: Bool = false,  // a larger limit would list more
+}
+
+// Finds the `limit` candidates that have the most clearance, among those that the spacing allows.
+pub fn search(
+  study: Study,
+  margin: Length,
+  plan: Plan,
+  limit: Limit,
+  spacing: Length? = none,
+) -> Ladder {
   claim every candidate in result.candidates { is_sound(candidate, study, margin) }
   claim every candidate in result.candidates { plan.includes(candidate.blend, study.solvents.size) }
   claim every candidate in result.candidates { spares(candidate.point, study.paint, margin) } by {
@@ -98,11 +134,31 @@ pub fn search(study: Study, margin: Length, plan: Plan, limit: Limit) -> Ladder 
   }
 
   claim is_ranked(result.candidates)
-  claim result.candidates.size == min(result.tally.qualified, limit)
+  claim result.candidates.size <= limit and result.spacing == spacing
+  claim if result.spacing is none { result.candidates.size == min(result.tally.qualified, limit) }
+  claim if result.spacing is some(gap) { is_spaced(result.candidates, gap) }
 
-  // A blend that qualifies is only left out if the list is full of better ones.
+  // A blend that qualifies is only left out if it's crowded out, or the list is full of better
+  // ones.
   claim every other: Candidate {
     if plan.includes(other.blend, study.solvents.size) and is_sound(other, study, margin) {
+      (any listed in result.candidates { listed.blend == other.blend })
+        or (result.spacing is some(gap) and is_crowded_out(other, result.candidates, gap))
+        or (result.candidates.size == limit
+          and every listed in result.candidates { outranks(listed, other) })
+    }
+  }
+
+  if spacing is some(gap) { return search_spaced(study, margin, plan, limit, gap) }
+  search_unspaced(study, margin, plan, limit)
+}
+
+fn search_unspaced(study: Study, margin: Length, plan: Plan, limit: Limit) -> Ladder {
+  claim every candidate in result.candidates { is_eligible(candidate, study, margin, plan) }
+  claim is_ranked(result.candidates) and result.spacing is none
+  claim result.candidates.size == min(result.tally.qualified, limit)
+  claim every other: Candidate {
+    if is_eligible(other, study, margin, plan) {
       (any listed in result.candidates { listed.blend == other.blend })
         or (result.candidates.size == limit
           and every listed in result.candidates { outranks(listed, other) })
@@ -127,14 +183,9 @@ pub fn search(study: Study, margin: Length, plan: Plan, limit: Limit) -> Ladder 
     point = blend.position(study.solvents)
     verdict = study.judge(point, margin)
     proof step_tries_one(study, margin, plan, blend, next, point, verdict)
-    match verdict {
-      :outside_varnish => tally.outside_varnish += 1
-      :in_paint => tally.in_paint += 1
-      :within_margin => tally.within_margin += 1
-      :qualifies(clearance) => {
-        tally.qualified += 1
-        shortlist(edit candidates, Candidate { blend, point, clearance }, limit)
-      }
+    tally.count(verdict)
+    if verdict is :qualifies(clearance) {
+      shortlist(edit candidates, Candidate { blend, point, clearance }, limit)
     }
   }
 
@@ -146,7 +197,7 @@ pub fn search(study: Study, margin: Length, plan: Plan, limit: Limit) -> Ladder 
     }
   }
 
-  Ladder { candidates, tally }
+  Ladder { candidates, tally, has_more: tally.qualified > limit }
 }
 
 // Millions may qualify, so this drops the worst as it goes.

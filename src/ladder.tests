@@ -1,6 +1,6 @@
 import ./helpers {
-  Coarse, SmallLimit, all_recipes, at, average, is_enclosed, length_of, measure_to_outline, outline,
-  recipe_of, shares, untangled,
+  Coarse, SmallLimit, all_recipes, at, average, is_enclosed, length_of, measure_between,
+  measure_to_outline, outline, recipe_of, shares, untangled,
 }
 import ./teas { Shares }
 
@@ -121,8 +121,32 @@ fn tie_key(recipe: [Int]) -> (Int, List<Int>, List<Int>) {
   (used.size, used, recipe.filter(percent => percent > 0))
 }
 
+// Goes through the recipes in order, and lists each one unless it's near one that's listed.
+fn spaced_out(
+  ranked: [(List<Int>, Distance)],
+  study: Study,
+  spacing: Length,
+) -> List<(List<Int>, Distance)> {
+  var places = List<Point>(), listed = List<(List<Int>, Distance)>()
+  for entry in ranked {
+    point = average(entry.0, study.solvents)
+    if places.all(place => measure_between(place, point) > F64(spacing) + 0.000_000_000_001) {
+      places.push(point)
+      listed.push(entry)
+    }
+  }
+
+  listed
+}
+
 // A plain search, which keeps every recipe and sorts once. It trusts `judge`.
-fn check_against_plain_search(study: Study, margin: Length, plan: Plan, limit: Limit) {
+fn check_against_plain_search(
+  study: Study,
+  margin: Length,
+  plan: Plan,
+  limit: Limit,
+  spacing: Length? = none,
+) {
   count = study.solvents.size
   verdicts = all_recipes(count, plan.step, plan.max_ingredients)
     .sorted_by(recipe => tie_key(recipe))
@@ -133,9 +157,11 @@ fn check_against_plain_search(study: Study, margin: Length, plan: Plan, limit: L
   }
 
   best.sort_with((a, b) => a.1.exceeds(b.1))
-  ladder = search(study, margin, plan, limit)
+  listed = if spacing is some(gap) { spaced_out(best, study, gap) } else { copy best }
+  ladder = search(study, margin, plan, limit, spacing)
   expect ladder.candidates.map(each => (recipe_of(each.blend, count), each.clearance))
-    == best.first_items(limit)
+    == listed.first_items(limit)
+  expect ladder.has_more == (listed.size > limit)
   expect ladder.tally == Tally {
     outside_varnish: verdicts.count(each => each.1 is :outside_varnish),
     in_paint: verdicts.count(each => each.1 is :in_paint),
@@ -154,6 +180,7 @@ test "the ladder is the top of a plain search's, ties and counts included" (
   step: CoarseStep,
   max_ingredients: blends.Ingredients,
   limit: SmallLimit,
+  spacing: SmallMargin,
 ) {
   study = Study {
     solvents: figures.map(each => Solvent { name: "any", shares: each.shares() }),
@@ -161,11 +188,40 @@ test "the ladder is the top of a plain search's, ties and counts included" (
     paint: untangled(paint.map(each => each.point())),
   }
 
-  check_against_plain_search(study, teas.Figure(margin), Plan { step, max_ingredients }, limit)
+  plan = Plan { step, max_ingredients }
+  check_against_plain_search(study, teas.Figure(margin), plan, limit)
+  check_against_plain_search(study, teas.Figure(margin), plan, limit, teas.Figure(spacing))
 }
 
 // Clearances here fall on a few lines, so hundreds of blends tie across each trimming of the list.
 test "so it is in the finer steps" {
   study = study_of([shares(20, 48), shares(20, 0), shares(20, 24)])
   check_against_plain_search(study, 5, Plan { step: each(1, 2, 4, 5), max_ingredients: 3 }, 60)
+}
+
+// Many of these blends differ in clearance by less than the hundredth that's shown.
+test "and with a spacing, where clearances tie or nearly do" {
+  study = study_of([shares(12, 20), shares(28, each(12, 12.03)), shares(20, each(16, 16.02, 30))])
+  plan = Plan { step: 2, max_ingredients: 3 }
+  check_against_plain_search(study, 5, plan, 60, each(0, 0.16, 4))
+}
+
+test "a blend at exactly the spacing is left out, and keeps no other out" {
+  hydrogens: List<teas.Share> = [10, 15, 15.01, 20.01, 25]
+  study = study_of(hydrogens.map(hydrogen => shares(20, hydrogen)))
+  limit = each(2, 3, Int.max_value())
+  ladder = search(study, 5, Plan { step: 100, max_ingredients: 1 }, limit, 5)
+  expect ladder.candidates.map(each => each.blend.parts[0].solvent) == [0, 2, 4].first_items(limit)
+  expect ladder.has_more == (limit == 2) and ladder.tally == Tally { qualified: 5 }
+}
+
+test "a spaced list may have a clearance of nearly a whole side" {
+  study = Study {
+    solvents: [Solvent { name: "any", shares: shares(0, 0) }],
+    varnish: outline([(0, 0), (50, 0), (0, 50)]),
+    paint: outline([(100, 0), (99.99, 0), (99.99, 0.01)]),
+  }
+
+  ladder = search(study, 0, Plan { step: 100, max_ingredients: 1 }, 1, 100)
+  expect ladder.candidates.map(each => each.clearance.rounded_down()) == [99.99]
 }

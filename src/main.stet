@@ -18,6 +18,7 @@ data Options {
   step: Step = 10,               // blend in steps of this percentage, which has to divide 100
   ingredients: Ingredients = 3,  // the most solvents in one blend
   top: Limit = 10,               // the most candidates to list
+  spacing: Length?,              // list only mixtures that are more than this far apart
 }
 
 Options is cli.Cli { file as "FILE" }
@@ -28,11 +29,12 @@ fn report_error(exit_code: u8, message: Str) -> u8 {
 
 fn main() -> u8 {
   // The search is given the study that was read, and the margin and options that were asked for.
-  claim before ladder.search(searched, margin, tried, limit) {
+  claim before ladder.search(searched, margin, tried, limit, spacing) {
     (any input.parse(_) returned parsed { parsed == searched })
       and any cli.read<Options>(_, _, _, _, _) returned asked {
         margin == asked.margin
           and limit == asked.top
+          and spacing == asked.spacing
           and tried.step == asked.step
           and tried.max_ingredients == asked.ingredients
       }
@@ -40,7 +42,7 @@ fn main() -> u8 {
 
   // The report is of what that search found.
   claim before report.render(reported, margin, tried, listed) {
-    last ladder.search(reported, margin, tried, _) returned best and best == listed
+    last ladder.search(reported, margin, tried, _, _) returned best and best == listed
   }
 
   options = cli.read<Options>("solvent-ladder", reject_repeats: true) catch e {
@@ -53,7 +55,7 @@ fn main() -> u8 {
 
   study = input.parse(contents) catch mistake { return report_error(2, mistake.message()) }
   plan = Plan { step: options.step, max_ingredients: options.ingredients }
-  found = ladder.search(study, options.margin, plan, options.top)
+  found = ladder.search(study, options.margin, plan, options.top, options.spacing)
   io.with_stdout(add => add(report.render(study, options.margin, plan, found))) catch e {
     return report_error(3, "the output is incomplete: {e}")
   }

@@ -183,6 +183,68 @@ test "a list that was cut short says so" with scenarios {
   })
 }
 
+test "a spacing spreads the list out, and leaves the counts alone" with scenarios {
+  with_tool(() => {
+    expect findings("--margin 5 --top 3 --spacing 5", portrait.utf8_lossy()) == """
+      Tried 861 blends of up to 3 solvents, in steps of 10%:
+        145  outside the varnish region
+        160  in the varnish region, but also in the paint region
+        218  in the varnish region, but within 5 of the paint region
+        338  in the varnish region, and more than 5 from the paint region
+
+      Candidates for trial patches, more than 5 apart, most clearance first (3 of 338; --top shows more):
+      Rank  Mark  Clearance  Disp.  Polar  Hydr.  By volume
+         1     1      20.71  79.20   6.80  14.00  80% White spirit + 20% Ethanol
+         2     2      17.02  73.20   8.60  18.20  20% White spirit + 60% Toluene + 20% Ethanol
+         3     3      16.53  76.10  12.70  11.20  60% White spirit + 10% Toluene + 30% Acetone
+      """
+  })
+}
+
+test "a full list doesn't offer more if the rest are too close" with scenarios {
+  in_a_line = """
+    [solvents]
+    First 80 10 10
+    Second 70 20 10
+    Third 69.99 20.01 10
+    Fourth 60 30 10
+    Fifth 55 35 10
+    [varnish]
+    90 0 10
+    90 10 0
+    40 60 0
+    40 40 20
+    [paint]
+    30 60 10
+    10 80 10
+    10 60 30
+    """
+  with_tool(() => {
+    expect findings("--margin 2 --ingredients 1 --top 3 --spacing 10", in_a_line).ends_with("""
+      Candidates for trial patches, more than 10 apart, most clearance first (3 of 5):
+      Rank  Mark  Clearance  Disp.  Polar  Hydr.  By volume
+         1     1      50.00  80.00  10.00  10.00  100% First
+         2     2      39.99  69.99  20.01  10.00  100% Third
+         3     3      25.00  55.00  35.00  10.00  100% Fifth
+      """)
+  })
+}
+
+// Five blends qualify, and they're 4.8 apart.
+test "the heading has brackets only if a blend that qualifies isn't listed" with scenarios {
+  (options, heading) = each(
+    ("--spacing 0", "more than 0 apart, most clearance first:"),
+    ("--spacing 4.79 --top 5", "more than 4.79 apart, most clearance first:"),
+    ("--spacing 4.80", "more than 4.8 apart, most clearance first (3 of 5):"),
+    ("--spacing 100 --top 1", "more than 100 apart, most clearance first (1 of 5):"),
+  )
+  with_tool(() => {
+    expect findings("in --margin 5 {options}")
+      .lines()
+      .has("Candidates for trial patches, {heading}")
+  })
+}
+
 // The average is 60.265, 20.0025 and 19.7325, and the clearance is 20.26625.
 test "a recipe of three is in the input's order, and its figures are rounded" with scenarios {
   with_tool(() => {
@@ -278,6 +340,10 @@ test "a bad option is refused by name, and the margin has no default" with scena
     ("--margin 5 --step 30", "--step"),
     ("--margin 5 --ingredients 4", "--ingredients"),
     ("--margin 5 --top 0", "--top"),
+    ("--margin 5 --spacing -1", "--spacing"),
+    ("--margin 5 --spacing 100.01", "--spacing"),
+    ("--margin 5 --spacing 2.505", "--spacing"),
+    ("--margin 5 --spacing 5 --spacing 1", "--spacing"),
   )
   with_tool(() => {
     result = run_command("in {arguments}")

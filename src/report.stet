@@ -69,10 +69,12 @@ fn nothing_qualifies(margin: Length, plan: Plan, solvent_count: Size) -> Text {
 }
 
 fn heading_of(ladder: Ladder) -> Text {
-  heading = "Candidates for trial patches, most clearance first"
+  apart = if ladder.spacing is some(spacing) { "more than {short(spacing)} apart, " } else { "" }
+  heading = "Candidates for trial patches, {apart}most clearance first"
   shown = ladder.candidates.size
   if shown == ladder.tally.qualified { return "{heading}:" }
-  "{heading} ({shown.with_commas()} of {ladder.tally.qualified.with_commas()}; --top shows more):"
+  hint = if ladder.has_more { "; --top shows more" } else { "" }
+  "{heading} ({shown.with_commas()} of {ladder.tally.qualified.with_commas()}{hint}):"
 }
 
 fn candidate_table(study: Study, ladder: Ladder, edit plot: Plot) -> Text {
