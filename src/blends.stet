@@ -3,6 +3,9 @@ import ./teas { Point, Shares }
 
 pub data Solvent { name: Text, shares: Shares }
 
+// In a recipe, a plus in a name would look like the start of another ingredient.
+pub fn needs_quotes(name: Str) -> Bool { name.has('+') or name.has('"') }
+
 pub type Percent = Int where 1 <= it <= 100
 
 // `solvent` is a position in the user's list. The percentage is by volume.

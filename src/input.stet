@@ -1,11 +1,11 @@
 // Reads a study from its text. README.md describes the layout.
 import unicode
-import ./blends { Solvent }
+import ./blends { Blend, Part, Percent, Solvent }
 import ./ladder { Study }
 import ./region { Region }
 import ./teas { Figure, Point, Share, Shares }
 
-pub type Section = solvents | varnish | paint
+pub type Section = solvents | varnish | paint | patches
 
 pub type Mistake =
   | on_line(number: Int, Problem)
@@ -23,6 +23,12 @@ pub type Problem =
   | bad_total(Figure)
   | shares_in_name
   | repeated_solvent(Text)
+  | not_a_recipe
+  | bad_percent(Text)
+  | bad_quotes(Text)
+  | bad_percent_total(Int)
+  | repeated_ingredient(Text)
+  | unknown_solvent(Text)
 
 pub fn Mistake.message(self) -> Text {
   match self {
@@ -39,8 +45,9 @@ pub fn Mistake.message(self) -> Text {
 fn Problem.message(self) -> Text {
   match self {
     :not_utf8 => "the text isn't UTF-8"
-    :no_section => "expected [solvents], [varnish] or [paint] before this line"
-    :unknown_section(heading) => "{heading} isn't one of [solvents], [varnish] and [paint]"
+    :no_section => "expected [solvents], [varnish], [paint] or [patches] before this line"
+    :unknown_section(heading) =>
+      "{heading} isn't one of [solvents], [varnish], [paint] and [patches]"
     :repeated_section(section) => "there's already a [{section.name}] section"
     :not_a_solvent => "expected a name and three shares: dispersion, polar and hydrogen bonding"
     :not_a_corner => "expected three shares: dispersion, polar and hydrogen bonding"
@@ -48,6 +55,14 @@ fn Problem.message(self) -> Text {
     :bad_total(total) => "the shares total {total.text().without_trailing_zeros()}, not 100"
     :shares_in_name => "the name has three shares in it; give each solvent its own line"
     :repeated_solvent(name) => "there's already a solvent called \"{name}\""
+    :not_a_recipe => "expected a recipe, such as 70% White spirit + 30% Ethanol"
+    :bad_percent(word) => "\"{word}\" isn't a whole percentage from 1% to 100%"
+    :bad_quotes(name) =>
+      "{name} isn't written as the list prints a name, which is in quotes only if it has a + or"
+        + " a quote, with its own quotes doubled; between solvents, a + has a space on each side"
+    :bad_percent_total(total) => "the percentages total {total}, not 100"
+    :repeated_ingredient(name) => "the recipe names \"{name}\" twice"
+    :unknown_solvent(name) => "there's no solvent called \"{name}\""
   }
 }
 
@@ -55,14 +70,16 @@ pub fn parse(contents: [u8]) -> Study {
   var draft = Draft {}, number = 0
   for line in with_plain_endings(contents).split('\n') {
     number += 1
-    draft.read_line(line) catch problem { fail Mistake.on_line(number, problem) }
+    draft.read_line(number, line) catch problem { fail Mistake.on_line(number, problem) }
   }
 
   if draft.solvents.is_empty() { fail Mistake.missing(:solvents) }
+  patches = draft.patches.map(patch => draft.blend_of(patch))
   Study {
     solvents: draft.solvents,
     varnish: outline(:varnish, draft.varnish),
     paint: outline(:paint, draft.paint),
+    patches,
   }
 }
 
@@ -84,12 +101,17 @@ fn outline(section: Section, corners: List<Point>) -> Region {
 type Draft {
   sections: List<Section> = [],
   solvents: List<Solvent> = [],
-  name_keys: Set<Text> = Set(),
+  positions: Map<Text, Size> = Map(),  // of the solvents, by their names' keys
   varnish: List<Point> = [],
   paint: List<Point> = [],
+  patches: List<Patch> = [],
 }
 
-fn Draft.read_line(edit self, bytes: [u8]) {
+// Patches may come before their solvents, so their names are looked up at the end.
+data Patch { line: Int, recipe: List<Ingredient> }
+data Ingredient { percent: Percent, name: Text }
+
+fn Draft.read_line(edit self, number: Int, bytes: [u8]) {
   text = bytes.utf8() else fail Problem.not_utf8
 
   // Files may have been joined, so a byte-order mark can begin any line.
@@ -104,6 +126,7 @@ fn Draft.read_line(edit self, bytes: [u8]) {
     :solvents => @add_solvent(words)
     :varnish => @varnish.push(read_corner(words))
     :paint => @paint.push(read_corner(words))
+    :patches => @patches.push(Patch { line: number, recipe: read_recipe(line) })
   }
 }
 
@@ -123,7 +146,8 @@ fn Draft.add_solvent(edit self, words: [Str]) {
   name = name_words.join(" ")
   key = key_of(name)
   if key.is_empty() { fail Problem.not_a_solvent }
-  if not @name_keys.add(key) { fail Problem.repeated_solvent(name) }
+  if @positions.has(key) { fail Problem.repeated_solvent(name) }
+  @positions[key] = @solvents.size
   @solvents.push(Solvent { name, shares })
 }
 
@@ -133,13 +157,71 @@ fn has_three_shares(words: [Str]) -> Bool {
 }
 
 // A recipe has only the name to say which solvent it means, so what doesn't show doesn't count.
-fn key_of(name: Str) -> Text {
+fn key_of(name: Str) -> Text { unicode.name_key(as_it_looks(name)) }
+
+fn as_it_looks(text: Str) -> Text {
   var visible = ""
-  for char in name.chars {
+  for char in text.chars {
     if not unicode.is_default_ignorable(char) { visible.push_char(char) }
   }
 
-  unicode.name_key(unicode.words(visible).join(" "))
+  unicode.words(visible).join(" ")
+}
+
+fn Draft.blend_of(self, patch: Patch) -> Blend {
+  parts = patch.recipe.map(ingredient => {
+    solvent = @positions.get(key_of(ingredient.name))
+      else fail Mistake.on_line(patch.line, :unknown_solvent(ingredient.name))
+    Part { solvent, percent: ingredient.percent }
+  })
+
+  Blend { parts: parts.sorted_by(part => part.solvent) }
+}
+
+fn read_recipe(line: Str) -> List<Ingredient> {
+  recipe = split_at_pluses(as_it_looks(line).words().list()).map(words => read_ingredient(words))
+  var keys = Set<Text>()
+  for ingredient in recipe {
+    if not keys.add(key_of(ingredient.name)) { fail Problem.repeated_ingredient(ingredient.name) }
+  }
+
+  total = recipe.sum(ingredient => ingredient.percent)
+  if total != 100 { fail Problem.bad_percent_total(total) }
+  recipe
+}
+
+// A plus that's inside quotes is part of a name.
+fn split_at_pluses(words: [Str]) -> List<[Str]> {
+  var runs = List<[Str]>(), start = 0, is_quoted = false
+  for index, word in words {
+    if word.count("\"") % 2 == 1 { is_quoted = not is_quoted }
+    if word == "+" and not is_quoted {
+      runs.push(words[start..index])
+      start = index + 1
+    }
+  }
+
+  runs.push(words[start..])
+  runs
+}
+
+fn read_ingredient(words: [Str]) -> Ingredient {
+  [amount, _, ..] = words else fail Problem.not_a_recipe
+  digits = amount.strip_suffix("%") else fail Problem.not_a_recipe
+  percent = as_percent(digits) else fail Problem.bad_percent(amount)
+  written = words[1..].join(" ")
+  name = unquoted(written) else fail Problem.bad_quotes(written)
+  Ingredient { percent, name }
+}
+
+fn as_percent(digits: Str) -> Percent? { Percent.of(try digits.parse_digits(10)) }
+
+// This is none unless the name is quoted just as the list would quote it.
+fn unquoted(written: Str) -> Text? {
+  if not blends.needs_quotes(written) { return Text(written) }
+  inner = try written.strip_prefix("\"")?.strip_suffix("\"")
+  if not blends.needs_quotes(inner) or inner.replace("\"\"", "").has('"') { return none }
+  inner.replace("\"\"", "\"")
 }
 
 fn read_corner(words: [Str]) -> Point {

@@ -54,8 +54,9 @@ test "a line's own shares are checked before its name" {
 
 test "a mistake in a line is reported with its number" {
   expect complaint("Ethanol 36 18 46")
-    == "line 1: expected [solvents], [varnish] or [paint] before this line"
-  expect complaint("\n[glaze]") == "line 2: [glaze] isn't one of [solvents], [varnish] and [paint]"
+    == "line 1: expected [solvents], [varnish], [paint] or [patches] before this line"
+  expect complaint("\n[glaze]")
+    == "line 2: [glaze] isn't one of [solvents], [varnish], [paint] and [patches]"
   expect complaint(regions + "[paint]") == "line 9: there's already a [paint] section"
   expect complaint("[solvents]\n36 18 46")
     == "line 2: expected a name and three shares: dispersion, polar and hydrogen bonding"
@@ -224,7 +225,94 @@ test "a solvent is read as written, unless its name has three shares in a row" (
 
 test "damaged input is read or refused, without a panic" (position: u16, new_byte: u8?) {
   var contents = copy "# note\n[solvents]\nEthanol 36 18.5 45.5\n{regions}".bytes
+  contents.extend("[patches]\n100% Ethanol\n")
   index = Int(position) % contents.size
   if new_byte is some(byte) { contents[index] = byte } else { contents.truncate(index) }
   _ = complaint(contents)
+}
+
+const shelf = """
+  [solvents]
+  White spirit 90 4 6
+  Toluene 80 7 13
+  Ethanol 36 18 46
+  Stock "A" + ethanol 79.2 6.8 14
+  """
+
+// The patches come first, so the first of them is on line 2.
+fn with_patches(lines: Str) -> Text { "[patches]\n{lines}\n{regions}{shelf}" }
+
+// Each patch, as a percentage for each solvent.
+fn patches_in(lines: Str) -> List<List<Int>> {
+  parse(with_patches(lines)).patches.map(patch => helpers.recipe_of(patch, 4))
+}
+
+test "patches may come anywhere, or be none, and two may be the same" {
+  expect parse(with_patches("# none yet")) == parse(regions + shelf)
+  expect parse("{shelf}\n[Patches]\n100% Toluene\n{regions}") == parse(with_patches("100% Toluene"))
+  expect patches_in("100% Ethanol\n100% Toluene\n100% Ethanol")
+    == [[0, 0, 100, 0], [0, 100, 0, 0], [0, 0, 100, 0]]
+}
+
+test "a patch may have any number of solvents, and is kept in the solvents' order" {
+  line = `1% Ethanol + 2% "Stock ""A"" + ethanol" + 64% Toluene + 33% White spirit  # Monday`
+  expect parse(with_patches(line)).patches[0].parts.map(part => (part.solvent, part.percent))
+    == [(0, 33), (1, 64), (2, 1), (3, 2)]
+}
+
+test "a patch's names match whatever their case, spacing and invisible characters" (
+  space: Space,
+  unseen: Unseen,
+) {
+  line = `30% ~WHI~TE ~ spirit~ + 70% ~" stock  ""a"" + ETHANOL~ "~`
+  expect patches_in(line.replace(" ", space.text).replace("~", unseen.text)) == [[30, 0, 0, 70]]
+}
+
+test "a patch that isn't a recipe is refused" {
+  line = each(
+    "Toluene",
+    "100%",
+    "100 Toluene",
+    "100 % Toluene",
+    "100%Toluene",
+    "100% Toluene +",
+    "+ 100% Toluene",
+    "50% Toluene + + 50% Ethanol",
+    "50% Toluene + Ethanol",
+    "Toluene 80 7 13",
+    "\u{200b}",
+  )
+  expect complaint(with_patches(line))
+    == "line 2: expected a recipe, such as 70% White spirit + 30% Ethanol"
+}
+
+test "a patch's percentages are whole, from 1 to 100, and total 100" {
+  word = each("0%", "101%", "50.5%", "50.0%", "-50%", "+50%", "5e1%", "%", "99999999999999999999%")
+  expect complaint(with_patches("50% Toluene + {word} Ethanol"))
+    == "line 2: \"{word}\" isn't a whole percentage from 1% to 100%"
+  percent = each(29, 31, 100)
+  expect complaint(with_patches("100% Toluene\n70% White spirit + {percent}% Ethanol"))
+    == "line 3: the percentages total {70 + percent}, not 100"
+}
+
+test "a patch names solvents that I have, each once" {
+  expect complaint(with_patches("100% Toluene\n\n70% White spirit + 30% Xylene"))
+    == "line 4: there's no solvent called \"Xylene\""
+  expect complaint(with_patches("30% Ethanol + 40% Toluene + 30% ETHANOL"))
+    == "line 2: the recipe names \"ETHANOL\" twice"
+}
+
+test "a patch has quotes just where the list would" {
+  name = each(
+    `"Toluene"`,
+    `""`,
+    `"`,
+    `Toluene+0% Ethanol`,
+    `Stock "A"`,
+    `"Stock "A" + ethanol"`,
+    `"Stock ""A"" + ethanol`,
+    `"Stock ""A"" + ethanol" too`,
+  )
+  expect parse(with_patches("100% {name}")) fails :on_line(2, :bad_quotes(_))
+  expect complaint(with_patches("100% {name}")).starts_with("line 2: {name} isn't written as")
 }

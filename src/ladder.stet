@@ -7,7 +7,15 @@ import ./taken { Taken }
 import ./teas { Distance, Fraction, Length, Point, are_within, is_farther }
 
 // What the user knows about their solvents and the painting.
-pub data Study { solvents: List<Solvent>, varnish: Region, paint: Region }
+pub data Study {
+  solvents: List<Solvent>,
+  varnish: Region,
+  paint: Region,
+  patches: List<Blend> = [],  // the trial patches that they've already made
+}
+  where every patch in patches {
+    every part in patch.parts { part.solvent < solvents.size }
+  }
 
 pub type Verdict = outside_varnish | in_paint | within_margin | qualifies(clearance: Distance)
 

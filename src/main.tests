@@ -25,6 +25,8 @@ const study = """
 
 const portrait: [u8] = embed "../examples/portrait.txt"
 
+fn portrait_with(patches: Str) -> Text { "{portrait.utf8_lossy()}[patches]\n{patches}" }
+
 fn with_tool(scene: fn()) {
   scenarios.run(main, autostart: false, files: [("in", study)], scene)
 }
@@ -326,6 +328,17 @@ test "bad input exits with 2, and prints no report" with scenarios {
       exit_code: 2,
       stderr: "solvent-ladder: line 3: the shares total 99, not 100\n",
     }
+  })
+}
+
+test "a bad patch exits with 2, and gives its line" with scenarios {
+  (patch, message) = each(
+    ("70% White spirit + 30% Xylene", "there's no solvent called \"Xylene\""),
+    ("70% White spirit + 20% Ethanol", "the percentages total 90, not 100"),
+  )
+  with_tool(() => {
+    expect run_command("--margin 5", input: portrait_with("100% Toluene\n{patch}"))
+      == CommandResult { exit_code: 2, stderr: "solvent-ladder: line 29: {message}\n" }
   })
 }
 

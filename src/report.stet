@@ -103,9 +103,8 @@ fn recipe(blend: Blend, solvents: [Solvent]) -> Text {
     .join(" + ")
 }
 
-// A plus in a name would look like the start of another ingredient.
 fn as_ingredient(name: Str) -> Text {
-  if not name.has('+') and not name.has('"') { return name }
+  if not blends.needs_quotes(name) { return name }
   escaped = name.replace("\"", "\"\"")
   "\"{escaped}\""
 }

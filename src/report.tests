@@ -1,4 +1,5 @@
 import ./helpers { Cuts, at, on_paper, outline, shares }
+import ./input
 import ./teas { Figure, Shares }
 
 // The varnish is nearly the whole triangle, and the paint is at its hydrogen bonding corner.
@@ -119,4 +120,20 @@ test "a recipe reads as its own ingredients, whatever they're called" (pieces: [
   blend = Blend { parts: List.filled_by(3, n => blends.Part { solvent: n, percent: percents[n] }) }
   expect read_recipe(recipe(blend, solvents))
     == List.filled_by(3, n => ("{percents[n]}", copy names[n]))
+}
+
+test "a printed recipe is read back as the same patch" (pieces: [List<Piece>; 3]) {
+  // A letter in the middle keeps the names distinct, and leaves either end to the pieces.
+  shelf = List.filled_by(3, n => {
+    words = pieces[n].map(piece => Text(piece.text))
+    half = words.size / 2
+    "{words[..half].join("")}{solvent_symbols[n..n + 1]}{words[half..].join("")} 100 0 0\n"
+  })
+
+  corners = "100 0 0\n0 100 0\n0 0 100\n"
+  text = "[solvents]\n{shelf.join("")}[varnish]\n{corners}[paint]\n{corners}"
+  percents = [20, 30, 50]
+  blend = Blend { parts: List.filled_by(3, n => blends.Part { solvent: n, percent: percents[n] }) }
+  printed = recipe(blend, input.parse(text).solvents)
+  expect input.parse("{text}[patches]\n{printed}").patches == [blend]
 }
