@@ -1,6 +1,6 @@
 // Short ways to write test data, and a floating-point model of the triangle that shares no code
 // with the program.
-import ./blends { Blend, Solvent }
+import ./blends { Blend, Part, Solvent }
 import ./region { Region }
 import ./teas { Figure, Point, Share, Shares }
 
@@ -134,6 +134,15 @@ pub fn recipe_of(blend: Blend, solvent_count: Size) -> List<Int> {
   var recipe = List.filled(solvent_count, 0)
   for part in blend.parts { recipe[part.solvent] += part.percent }
   recipe
+}
+
+pub fn blend_of(recipe: [Int]) -> Blend {
+  var parts = List<Part>()
+  for solvent, percent in recipe {
+    if percent > 0 { parts.push(Part { solvent, percent }) }
+  }
+
+  Blend { parts }
 }
 
 pub fn average(recipe: [Int], solvents: [Solvent]) -> Point {

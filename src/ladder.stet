@@ -89,8 +89,23 @@ pub spec fn is_spaced(candidates: [Candidate], spacing: Length) -> Bool {
   }
 }
 
-pub spec fn is_crowded_out(other: Candidate, candidates: [Candidate], spacing: Length) -> Bool {
-  any listed in candidates {
+pub spec fn is_near_patch(point: Point, study: Study, spacing: Length) -> Bool {
+  any place: Point {
+    is_patched(place, study) and are_within(point, place, spacing)
+  }
+}
+
+pub spec fn is_patched(place: Point, study: Study) -> Bool {
+  any patch in study.patches { blends.is_average(place, patch, study.solvents) }
+}
+
+pub spec fn is_crowded_out(
+  other: Candidate,
+  candidates: [Candidate],
+  study: Study,
+  spacing: Length,
+) -> Bool {
+  is_near_patch(other.point, study, spacing) or any listed in candidates {
     outranks(listed, other) and are_within(other.point, listed.point, spacing)
   }
 }
@@ -142,22 +157,31 @@ pub fn search(
   }
 
   claim is_ranked(result.candidates)
-  claim result.candidates.size <= limit and result.spacing == spacing
+  claim result.candidates.size <= limit
+  claim if spacing is some(asked) { result.spacing == asked }
+  claim if spacing is none {
+    if study.patches.is_empty() { result.spacing is none } else { result.spacing == 0 }
+  }
+
   claim if result.spacing is none { result.candidates.size == min(result.tally.qualified, limit) }
-  claim if result.spacing is some(gap) { is_spaced(result.candidates, gap) }
+  claim if result.spacing is some(gap) {
+    is_spaced(result.candidates, gap)
+      and every listed in result.candidates { not is_near_patch(listed.point, study, gap) }
+  }
 
   // A blend that qualifies is only left out if it's crowded out, or the list is full of better
   // ones.
   claim every other: Candidate {
     if plan.includes(other.blend, study.solvents.size) and is_sound(other, study, margin) {
       (any listed in result.candidates { listed.blend == other.blend })
-        or (result.spacing is some(gap) and is_crowded_out(other, result.candidates, gap))
+        or (result.spacing is some(gap) and is_crowded_out(other, result.candidates, study, gap))
         or (result.candidates.size == limit
           and every listed in result.candidates { outranks(listed, other) })
     }
   }
 
   if spacing is some(gap) { return search_spaced(study, margin, plan, limit, gap) }
+  if not study.patches.is_empty() { return search_spaced(study, margin, plan, limit, 0) }
   search_unspaced(study, margin, plan, limit)
 }
 

@@ -121,13 +121,16 @@ fn tie_key(recipe: [Int]) -> (Int, List<Int>, List<Int>) {
   (used.size, used, recipe.filter(percent => percent > 0))
 }
 
-// Goes through the recipes in order, and lists each one unless it's near one that's listed.
+// Goes through the recipes in order, and lists each one unless it's near a patch or one
+// that's listed.
 fn spaced_out(
   ranked: [(List<Int>, Distance)],
   study: Study,
   spacing: Length,
 ) -> List<(List<Int>, Distance)> {
-  var places = List<Point>(), listed = List<(List<Int>, Distance)>()
+  var places =
+    study.patches.map(patch => average(recipe_of(patch, study.solvents.size), study.solvents))
+  var listed = List<(List<Int>, Distance)>()
   for entry in ranked {
     point = average(entry.0, study.solvents)
     if places.all(place => measure_between(place, point) > F64(spacing) + 0.000_000_000_001) {
@@ -157,7 +160,8 @@ fn check_against_plain_search(
   }
 
   best.sort_with((a, b) => a.1.exceeds(b.1))
-  listed = if spacing is some(gap) { spaced_out(best, study, gap) } else { copy best }
+  is_plain = spacing is none and study.patches.is_empty()
+  listed = if is_plain { copy best } else { spaced_out(best, study, spacing else 0) }
   ladder = search(study, margin, plan, limit, spacing)
   expect ladder.candidates.map(each => (recipe_of(each.blend, count), each.clearance))
     == listed.first_items(limit)
@@ -224,4 +228,42 @@ test "a spaced list may have a clearance of nearly a whole side" {
 
   ladder = search(study, 0, Plan { step: 100, max_ingredients: 1 }, 1, 100)
   expect ladder.candidates.map(each => each.clearance.rounded_down()) == [99.99]
+}
+
+type FewPatches = List<Size> where 1 <= it.size <= 4
+
+// Some of these patches are among the blends that are tried, and some have all four solvents.
+test "patches keep their neighbors off the list, as in a plain search" (
+  figures: [Coarse; 4],
+  paint: [Coarse; 3],
+  choices: FewPatches,
+  margin: SmallMargin,
+  spacing: SmallMargin?,
+  limit: SmallLimit,
+) {
+  recipes = all_recipes(4, 10, 4)
+  study = Study {
+    solvents: figures.map(each => Solvent { name: "any", shares: each.shares() }),
+    varnish: outline([(0, 0), (90, 0), (0, 90)]),
+    paint: untangled(paint.map(each => each.point())),
+    patches: choices.map(choice => helpers.blend_of(recipes[choice % recipes.size])),
+  }
+
+  plan = Plan { step: 10, max_ingredients: 3 }
+  check_against_plain_search(
+    study,
+    teas.Figure(margin),
+    plan,
+    limit,
+    spacing.map(n => teas.Figure(n)),
+  )
+}
+
+test "a patch keeps its neighbors off the list even if it doesn't qualify" {
+  (patched, neighbor) = each((9, 14), (36, 31), (40, 34))
+  figures = [patched, neighbor].map(hydrogen => shares(20, teas.Figure(hydrogen)))
+  study = Study { ..study_of(figures), patches: [helpers.blend_of([100, 0])] }
+  plan = Plan { step: 100, max_ingredients: 1 }
+  expect search(study, 5, plan, 10, 6).candidates.is_empty()
+  expect search(study, 5, plan, 10, 4.99).candidates.size == 1
 }

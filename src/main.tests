@@ -247,6 +247,75 @@ test "the heading has brackets only if a blend that qualifies isn't listed" with
   })
 }
 
+const six_patches = """
+  30% ethanol + 70% WHITE   SPIRIT  # Monday
+  100% White spirit
+  50% Acetone + 50% Water
+  100% Water
+  100% Acetone
+  33% White spirit + 33% Toluene + 17% Acetone + 17% Isopropanol
+  """
+
+test "the list keeps away from my patches, and the counts ignore them" with scenarios {
+  with_tool(() => {
+    expect findings("--margin 5 --spacing 7.5", portrait_with(six_patches)) == """
+      Tried 861 blends of up to 3 solvents, in steps of 10%:
+        145  outside the varnish region
+        160  in the varnish region, but also in the paint region
+        218  in the varnish region, but within 5 of the paint region
+        338  in the varnish region, and more than 5 from the paint region
+
+      Candidates for trial patches, more than 7.5 apart, most clearance first (4 of 338):
+      Rank  Mark  Clearance  Disp.  Polar  Hydr.  By volume
+         1     1      12.43  64.00  11.00  25.00  50% White spirit + 20% Isopropanol + 30% Ethanol
+         2     2       8.37  55.60  13.00  31.40  20% White spirit + 20% Toluene + 60% Ethanol
+         3     3       6.64  63.10  19.40  17.50  40% White spirit + 50% Acetone + 10% Ethanol
+         4     4       5.39  46.80  15.20  38.00  20% White spirit + 80% Ethanol
+      """
+  })
+}
+
+// The stock is at the very place of the best blend of the other two.
+test "with a patch and no --spacing, the spacing is 0" with scenarios {
+  stock = `"Stock ""A"" + ethanol"`
+  (_, some(outlines)) = portrait_with("100% {stock}").cut_text("[varnish]") else panic("it has one")
+  shelf = "White spirit 90 4 6\nEthanol 36 18 46\nStock \"A\" + ethanol 79.2 6.8 14"
+  with_tool(() => {
+    input = "[solvents]\n{shelf}\n[varnish]{outlines}"
+    expect findings("--margin 5 --ingredients 2 --top 4", input).ends_with("""
+      Candidates for trial patches, more than 0 apart, most clearance first (4 of 15; --top shows more):
+      Rank  Mark  Clearance  Disp.  Polar  Hydr.  By volume
+         1     1      18.08  74.88   7.92  17.20  10% Ethanol + 90% {stock}
+         2     1      17.49  73.80   8.20  18.00  70% White spirit + 30% Ethanol
+         3     3      15.86  70.56   9.04  20.40  20% Ethanol + 80% {stock}
+         4     4      14.79  68.40   9.60  22.00  60% White spirit + 40% Ethanol
+      """)
+  })
+}
+
+test "an empty section of patches changes nothing" with scenarios {
+  with_tool(() => {
+    expect report_of("--margin 5", portrait_with(""))
+      == report_of("--margin 5", portrait.utf8_lossy())
+  })
+}
+
+test "when patches cover all that qualify, it doesn't say that none does" with scenarios {
+  with_tool(() => {
+    input = portrait_with("80% White spirit + 20% Ethanol")
+    expect findings("--margin 20 --spacing 5", input).ends_with("""
+      6  in the varnish region, and more than 20 from the paint region
+
+      No new mixture: all that qualify are within 5 of a patch.
+      Finer steps may find one: try --step 1.
+      """)
+    expect findings("--margin 20 --spacing 9.5 --step 1 --ingredients 2", input)
+      .ends_with("region\n\nNo new mixture: all that qualify are within 9.5 of a patch.")
+    expect findings("--margin 30 --spacing 5 --step 1 --ingredients 2", input)
+      .ends_with("region\n\nNo mixture qualifies with a safety margin of 30.")
+  })
+}
+
 // The average is 60.265, 20.0025 and 19.7325, and the clearance is 20.26625.
 test "a recipe of three is in the input's order, and its figures are rounded" with scenarios {
   with_tool(() => {

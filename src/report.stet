@@ -14,7 +14,7 @@ pub fn render(study: Study, margin: Length, plan: Plan, ladder: Ladder) -> Text 
   // that a solvent can't hide the best one.
   var plot = Plot(study, margin)
   findings = if ladder.candidates.is_empty() {
-    nothing_qualifies(margin, plan, study.solvents.size)
+    why_empty(ladder, margin) + suggestion(plan, study.solvents.size)
   } else {
     "{heading_of(ladder)}\n{candidate_table(study, ladder, edit plot)}"
   }
@@ -61,11 +61,21 @@ fn summary_of(tally: Tally, margin: Length, plan: Plan) -> Text {
     + unicode.format_table(rows, [:left, :right])
 }
 
-// Someone who took this as final would lower the margin, and put the paint at risk.
-fn nothing_qualifies(margin: Length, plan: Plan, solvent_count: Size) -> Text {
-  verdict = "No mixture qualifies with a safety margin of {short(margin)}.\n"
-  if not plan.has_finer_blends(solvent_count) { return verdict }
-  verdict + "Finer steps may find one: try --step 1.\n"
+fn why_empty(ladder: Ladder, margin: Length) -> Text {
+  if ladder.tally.qualified > 0 and ladder.spacing is some(spacing) {
+    return "No new mixture: all that qualify are within {short(spacing)} of a patch.\n"
+  }
+
+  "No mixture qualifies with a safety margin of {short(margin)}.\n"
+}
+
+// Someone who took an empty list as final would lower the margin, and put the paint at risk.
+fn suggestion(plan: Plan, solvent_count: Size) -> Str {
+  if plan.has_finer_blends(solvent_count) {
+    "Finer steps may find one: try --step 1.\n"
+  } else {
+    ""
+  }
 }
 
 fn heading_of(ladder: Ladder) -> Text {

@@ -16,7 +16,7 @@ fn search_spaced(
   spacing: Length,
 ) -> Ladder {
   (bands, tally) = sort_into_bands(study, margin, plan)
-  var candidates = List<Candidate>(), taken = Taken(spacing)
+  var candidates = List<Candidate>(), taken = taken_by_patches(study, spacing)
   for level in reverse 0..band_count {
     for candidate in ranked_in(bands[level], study, margin, taken) {
       if taken.is_near(candidate.point) { continue }
@@ -27,6 +27,12 @@ fn search_spaced(
   }
 
   Ladder { candidates, tally, spacing }
+}
+
+fn taken_by_patches(study: Study, spacing: Length) -> Taken {
+  var taken = Taken(spacing)
+  for patch in study.patches { taken.add(patch.position(study.solvents)) }
+  taken
 }
 
 fn sort_into_bands(study: Study, margin: Length, plan: Plan) -> (List<List<Packed>>, Tally) {
