@@ -35,6 +35,28 @@ pub fn Study.judge(self, point: Point, margin: Length) -> Verdict {
   if clearance.exceeds(Distance.of(margin)) { :qualifies(clearance) } else { :within_margin }
 }
 
+pub type PatchVerdict = in_paint | in_margin | outside_varnish | qualifies
+
+// A patch is on the painting already, so danger to the paint counts even outside the varnish.
+pub fn Study.judge_patch(self, point: Point, margin: Length) -> PatchVerdict {
+  claim (result is :in_paint) == is_inside(point, @paint)
+  claim (result is :in_margin)
+    == (is_outside(point, @paint) and not is_beyond(point, @paint, margin))
+  claim if result is :outside_varnish { is_outside(point, @varnish) }
+  claim (result is :qualifies) == (@judge(point, margin) is :qualifies(_))
+
+  // A patch that could harm the paint is always flagged.
+  claim if result is :outside_varnish | :qualifies { spares(point, @paint, margin) } by {
+    outline_shields(point, @paint, margin)
+  }
+
+  if @paint.contains(point) { return :in_paint }
+  clearance = @paint.distance_to_outline(point)
+  proof clearance_decides(point, @paint, clearance, margin)
+  if not clearance.exceeds(Distance.of(margin)) { return :in_margin }
+  if @varnish.contains(point) { :qualifies } else { :outside_varnish }
+}
+
 // A ruler measures more than the margin from the point to every place on the paint's outline.
 pub spec fn is_beyond(point: Point, paint: Region, margin: Length) -> Bool {
   ticks = margin.units * 100

@@ -28,6 +28,14 @@ test "with no margin, the paint's outline is still refused" {
   expect study_of([]).judge(at(20, 39.99), 0) is :qualifies(_)
 }
 
+test "a patch that endangers the paint is flagged, even outside the varnish" {
+  study = study_of([])
+  expect study.judge_patch(at(20, each(40, 49, 60)), 3) == :in_paint
+  expect study.judge_patch(each(at(20, 37), at(20, 39.99), at(4, 45)), 3) == :in_margin
+  expect study.judge_patch(each(at(20, 9.99), at(4, 44.99)), 3) == :outside_varnish
+  expect study.judge_patch(at(20, each(10, 36.99)), 3) == :qualifies
+}
+
 test "a blend can qualify when neither of its solvents does" {
   study = study_of([shares(20, 48), shares(20, 0)])
   ladder = search(study, 5, Plan { step: 25, max_ingredients: 2 }, 10)

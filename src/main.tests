@@ -1,7 +1,8 @@
 // These tests run the real main on a simulated machine.
 import server/scenarios { CommandResult, run_command, start_command }
 import ./helpers {
-  Cuts, SmallLimit, all_recipes, at, average, is_enclosed, measure_to_outline, untangled,
+  Cuts, SmallLimit, all_recipes, at, average, is_enclosed, measure_between, measure_to_outline,
+  untangled,
 }
 import ./blends { Solvent }
 import ./teas { Point }
@@ -272,6 +273,38 @@ test "the list keeps away from my patches, and the counts ignore them" with scen
          3     3       6.64  63.10  19.40  17.50  40% White spirit + 50% Acetone + 10% Ethanol
          4     4       5.39  46.80  15.20  38.00  20% White spirit + 80% Ethanol
       """
+  })
+}
+
+test "each patch is shown with its verdict, between the outlines and the counts" with scenarios {
+  with_tool(() => {
+    expect report_of("--margin 5 --spacing 7.5", portrait_with(six_patches)).contains("""
+      (32 20 48) (48 22 30)
+
+      Patches already made:
+      Mark  Clearance  Disp.  Polar  Hydr.  Verdict          By volume
+         a      17.49  73.80   8.20  18.00  qualifies        70% White spirit + 30% Ethanol
+         b      28.58  90.00   4.00   6.00  outside varnish  100% White spirit
+         c          -  32.50  30.00  37.50  in paint         50% Acetone + 50% Water
+         d       3.46  18.00  28.00  54.00  in margin        100% Water
+         e          -  47.00  32.00  21.00  in paint         100% Acetone
+         f      14.05  71.06  12.13  16.81  qualifies        33% White spirit + 33% Toluene + 17% Acetone + 17% Isopropanol
+
+      Tried 861
+      """)
+  })
+}
+
+test "patches are shown even when nothing qualifies, and a repeat shares its mark" with scenarios {
+  with_tool(() => {
+    input = portrait_with("70% White spirit + 30% Ethanol\n".repeat(2))
+    expect report_of("--margin 30 --step 1 --ingredients 2 --spacing 5", input).contains("""
+      Mark  Clearance  Disp.  Polar  Hydr.  Verdict    By volume
+         a      17.49  73.80   8.20  18.00  in margin  70% White spirit + 30% Ethanol
+         a      17.49  73.80   8.20  18.00  in margin  70% White spirit + 30% Ethanol
+
+      Tried 1,491
+      """)
   })
 }
 
@@ -572,5 +605,69 @@ test "so it is for every row of a long list, between two concave regions" with s
     paper.check(5, 3, 1000)
     rows = read_rows(findings("--margin 1.25 --step 5 --top 1000", paper.input()), paper.solvents)
     expect rows.count(row => not row.recipe.has(0)) > 50
+  })
+}
+
+fn Paper.verdict(self, point: Point) -> Str {
+  if is_enclosed(point, @paint) { return "in paint" }
+  if measure_to_outline(point, @paint) <= F64(@margin) + float_error { return "in margin" }
+  if is_enclosed(point, @varnish) { "qualifies" } else { "outside varnish" }
+}
+
+fn Paper.check_patch_row(self, line: Str, recipe: [Int]) {
+  point = average(recipe, @solvents)
+  expect line.contains("  {@verdict(point)}  ") and line.ends_with("  {@written(recipe)}")
+  shown = line.words().list()[1]
+  if is_enclosed(point, @paint) {
+    expect shown == "-"
+  } else {
+    expect -float_error
+      < measure_to_outline(point, @paint) - read_figure(shown)
+      < 0.01 + float_error
+  }
+}
+
+fn Paper.written(self, recipe: [Int]) -> Text {
+  helpers.blend_of(recipe).parts
+    .map(part => "{part.percent}% {@solvents[part.solvent].name}")
+    .join(" + ")
+}
+
+test "each printed patch is judged as on paper, and the printed list keeps its distance" (
+  figures: [Cuts; 4],
+  varnish: [Cuts; 3],
+  paint: [Cuts; 2],
+  choices: [Size; 3],
+  margin: SmallMargin,
+  spacing: SmallMargin,
+) with scenarios {
+  paper = Paper {
+    solvents: List.filled_by(4, n => Solvent { name: "No. {n}", shares: figures[n].shares() }),
+    varnish: untangled([at(0, 0), at(0, 70)] + varnish.map(each => each.point())).corners,
+    paint: untangled(paint.map(each => each.point())).corners,
+    margin,
+  }
+
+  recipes = all_recipes(4, 10, 4)
+  patches = choices.map(choice => copy recipes[choice % recipes.size])
+  input = paper.input() + "[patches]\n" + patches.map(patch => paper.written(patch)).join("\n")
+  with_tool(() => {
+    report = report_of("--margin {margin} --spacing {spacing} --step 20 --top 100", input)
+    (before, some(list)) = report.cut_text("\n\nTried ") else panic("every report has a summary")
+    for index, line in before.lines().last_items(3) { paper.check_patch_row(line, patches[index]) }
+
+    var places = patches.map(patch => average(patch, paper.solvents))
+    reach = F64(spacing) + 0.000_000_000_001
+    for row in read_rows(list, paper.solvents) {
+      point = average(row.recipe, paper.solvents)
+      expect paper.clearance(row.recipe) is not none
+      expect places.all(place => measure_between(place, point) > reach)
+      places.push(point)
+    }
+
+    // The list isn't full, so all else that qualifies is near a patch or a row.
+    for recipe in all_recipes(4, 20, 3).filter(each => paper.clearance(each) is not none) {
+      expect places.any(place => measure_between(place, average(recipe, paper.solvents)) <= reach)
+    }
   })
 }

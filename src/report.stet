@@ -1,17 +1,18 @@
 // What the user reads.
 import unicode
 import ./blends { Blend, Plan, Solvent }
-import ./ladder { Ladder, Study, Tally }
+import ./ladder { Ladder, PatchVerdict, Study, Tally }
 import ./plot { Plot, Shade }
 import ./region { Region }
 import ./teas { Length }
 
 const solvent_symbols = "ABCDEFGHIJKLMNOPQRSTUVWYZ"  // X would look like the paint's shading.
+const patch_symbols = solvent_symbols.lower_ascii()
 const rank_symbols = "123456789"
 
 pub fn render(study: Study, margin: Length, plan: Plan, ladder: Ladder) -> Text {
-  // The tables add their marks to the plot, so it's drawn after them. Candidates go first, so
-  // that a solvent can't hide the best one.
+  // The tables add their marks to the plot, so it's drawn after them. A cell keeps its first
+  // mark, so candidates go first, then patches, then solvents.
   var plot = Plot(study, margin)
   findings = if ladder.candidates.is_empty() {
     why_empty(ladder, margin) + suggestion(plan, study.solvents.size)
@@ -19,10 +20,16 @@ pub fn render(study: Study, margin: Length, plan: Plan, ladder: Ladder) -> Text 
     "{heading_of(ladder)}\n{candidate_table(study, ladder, edit plot)}"
   }
 
+  patches = if study.patches.is_empty() {
+    ""
+  } else {
+    "\nPatches already made:\n{patch_table(study, margin, edit plot)}"
+  }
+
   solvents = solvent_table(study.solvents, edit plot)
   outlines = outline_line("Varnish", study.varnish) + outline_line("Paint", study.paint)
   summary = summary_of(ladder.tally, margin, plan)
-  [plot.draw(), shade_key(), solvents, outlines, summary, findings].join("\n")
+  [plot.draw(), shade_key(), solvents, outlines + patches, summary, findings].join("\n")
 }
 
 fn shade_key() -> Text {
@@ -45,6 +52,37 @@ fn outline_line(material: Str, region: Region) -> Text {
   count = region.corners.size.with_noun("corner", "corners")
   corners = region.corners.map(corner => "({corner})").join(" ")
   "{material} outline, {count}: {corners}\n"
+}
+
+fn patch_table(study: Study, margin: Length, edit plot: Plot) -> Text {
+  var rows: List<List<Text>> = [
+    ["Mark", "Clearance", "Disp.", "Polar", "Hydr.", "Verdict", "By volume"],
+  ]
+  for index, patch in study.patches {
+    point = patch.position(study.solvents)
+    mark = plot.mark(point, Char(patch_symbols.get(index) else '@'))
+    verdict = study.judge_patch(point, margin)
+    clearance = if verdict is :in_paint {
+      "-"
+    } else {
+      "{study.paint.distance_to_outline(point).rounded_down()}"
+    }
+
+    rows.push(
+      ["{mark}", clearance].list()
+        + share_cells(point)
+        + [Text(wording_of(verdict)), recipe(patch, study.solvents)]
+    )
+  }
+
+  unicode.format_table(rows, [:right; 5])
+}
+
+table wording_of(verdict: PatchVerdict) -> Str {
+  :in_paint        => "in paint"
+  :in_margin       => "in margin"
+  :outside_varnish => "outside varnish"
+  :qualifies       => "qualifies"
 }
 
 fn summary_of(tally: Tally, margin: Length, plan: Plan) -> Text {

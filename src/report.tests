@@ -3,11 +3,13 @@ import ./input
 import ./teas { Figure, Shares }
 
 // The varnish is nearly the whole triangle, and the paint is at its hydrogen bonding corner.
-fn report_of(figures: [Shares], top: ladder.Limit) -> Text {
+// `patched` are the positions of the solvents that have been tried neat.
+fn report_of(figures: [Shares], top: ladder.Limit, patched: [Int] = []) -> Text {
   study = Study {
     solvents: List.filled_by(figures.size, n => Solvent { name: "No. {n}", shares: figures[n] }),
     varnish: outline([(0, 0), (95, 0), (0, 95)]),
     paint: outline([(0, 90), (10, 90), (0, 100)]),
+    patches: patched.map(solvent => Blend { parts: [blends.Part { solvent, percent: 100 }] }),
   }
 
   plan = Plan { step: 100, max_ingredients: 1 }
@@ -64,6 +66,28 @@ test "a cell shows its best candidate, or else its first solvent" {
   report = report_of([shares(0, 0.1), shares(0, 0), shares(0, 50), shares(0, 50.1)], 2)
   expect table_rows(report, "By volume").map(row => row[1][..]).join("") == "11"
   expect table_rows(report, "Solvent").map(row => row[0][..]).join("") == "11CC"
+}
+
+// The marks of the candidates, the patches and the solvents.
+fn marks_in(report: Str) -> List<Text> {
+  (before, some(list)) = report.cut_text("Tried ") else panic("every report has a summary")
+  [
+    table_rows(list, "By volume").map(row => row[1][..]).join(""),
+    table_rows(before, "By volume").map(row => row[0][..]).join(""),
+    table_rows(before, "Solvent").map(row => row[0][..]).join(""),
+  ]
+}
+
+test "patches are lettered like solvents, but in lower case" {
+  letters = "abcdefghijklmnopqrstuvwyz@@"
+  report = report_of(in_a_row(28), 1, List.filled_by(27, n => n + 1))
+  expect marks_in(report) == ["1", letters, "1{letters}"]
+  expect report.lines()[30].replace(".", "").contains("@@zywvutsrqponmlkjihgfedcba1")
+}
+
+test "a candidate hides a patch, and the first patch hides later ones and solvents" {
+  figures = [shares(0, 0.1), shares(0, 0), shares(0, 50), shares(0, 50.1), shares(0, 70)]
+  expect marks_in(report_of(figures, 1, [1, 3, 2, 3])) == ["1", "1bbb", "11bbE"]
 }
 
 test "every mark in the tables is on the plot, where its shares put it" (figures: [Cuts; 12]) {
