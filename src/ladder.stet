@@ -1,5 +1,5 @@
 // Decides which blends are worth a trial patch, and in what order.
-part spaced, proofs/ladder, proofs/search
+part spaced, proofs/ladder, proofs/search, proofs/bands, proofs/spaced
 
 import ./blends { Blend, Packed, Plan, Solvent, precedes }
 import ./region { Region, is_clearance, is_inside, is_outside }
@@ -199,6 +199,13 @@ pub fn search(
         or (result.spacing is some(gap) and is_crowded_out(other, result.candidates, study, gap))
         or (result.candidates.size == limit
           and every listed in result.candidates { outranks(listed, other) })
+    }
+  }
+
+  // The report goes by this count to tell "no new mixture" from "no mixture qualifies".
+  claim every other: Candidate {
+    if plan.includes(other.blend, study.solvents.size) and is_sound(other, study, margin) {
+      result.tally.qualified > 0
     }
   }
 

@@ -15,10 +15,34 @@ fn search_spaced(
   limit: Limit,
   spacing: Length,
 ) -> Ladder {
+  claim every candidate in result.candidates { is_eligible(candidate, study, margin, plan) }
+  claim is_well_spaced(result.candidates, study, spacing)
+  claim result.candidates.size <= limit and result.spacing == spacing
+  claim every other: Candidate {
+    if is_eligible(other, study, margin, plan) {
+      result.tally.qualified > 0
+        and (is_settled(other, result.candidates, study, spacing)
+          or (result.candidates.size == limit and all_outrank(result.candidates, other)))
+    }
+  }
+
   (bands, tally) = sort_into_bands(study, margin, plan)
   var candidates = List<Candidate>(), taken = taken_by_patches(study, spacing)
   for level in reverse 0..band_count {
-    for candidate in ranked_in(bands[level], study, margin, taken) {
+    invariant every listed in candidates { is_eligible(listed, study, margin, plan) }
+    invariant is_well_spaced(candidates, study, spacing) and candidates.size <= limit
+    invariant taken.spacing == spacing and mirrors(taken, candidates, study)
+    invariant has_settled(candidates, level, [], study, margin, plan, spacing)
+
+    ranked = ranked_in(bands[level], study, margin, taken)
+    proof band_opens(candidates, taken, bands[level], ranked, level, study, margin, plan)
+    for index, candidate in ranked {
+      invariant every listed in candidates { is_eligible(listed, study, margin, plan) }
+      invariant is_well_spaced(candidates, study, spacing) and candidates.size <= limit
+      invariant taken.spacing == spacing and mirrors(taken, candidates, study)
+      invariant has_settled(candidates, level, ranked[index..], study, margin, plan, spacing)
+
+      proof step_settles_one(candidates, taken, ranked, index, level, study, margin, plan)
       if taken.is_near(candidate.point) { continue }
       if candidates.size == limit { return Ladder { candidates, tally, spacing, has_more: true } }
       taken.add(candidate.point)
@@ -30,20 +54,76 @@ fn search_spaced(
 }
 
 fn taken_by_patches(study: Study, spacing: Length) -> Taken {
+  claim result.spacing == spacing
+  claim every place: Point { result.has(place) == is_patched(place, study) }
+
   var taken = Taken(spacing)
-  for patch in study.patches { taken.add(patch.position(study.solvents)) }
+  for index, patch in study.patches {
+    invariant taken.spacing == spacing
+    invariant every place: Point {
+      taken.has(place) == any done in 0..index {
+        blends.is_average(place, study.patches[done], study.solvents)
+      }
+    }
+
+    taken.add(patch.position(study.solvents))
+  }
+
   taken
 }
 
 fn sort_into_bands(study: Study, margin: Length, plan: Plan) -> (List<List<Packed>>, Tally) {
+  claim result.0.size == band_count
+  claim every level in 0..band_count { is_band(result.0[level], level, none, study, margin, plan) }
+  claim every other: Candidate {
+    if is_eligible(other, study, margin, plan) {
+      result.1.qualified > 0 and not reaches(other.clearance, band_count)
+    }
+  }
+
   var bands = List.filled(band_count, List<Packed>()), tally = Tally {}
   var next = plan.first_blend(study.solvents.size)
   while take next is some(blend) {
+    invariant bands.size == band_count and tally.qualified >= 0
+    invariant if next is some(coming) { plan.includes(coming, study.solvents.size) }
+    invariant every level in 0..band_count {
+      is_band(bands[level], level, next, study, margin, plan)
+    }
+
+    invariant every other: Candidate {
+      if is_eligible(other, study, margin, plan) and is_before(other.blend, next) {
+        tally.qualified > 0 and not reaches(other.clearance, band_count)
+      }
+    }
+
     next = plan.blend_after(blend, study.solvents.size)
-    verdict = study.judge(blend.position(study.solvents), margin)
+    point = blend.position(study.solvents)
+    verdict = study.judge(point, margin)
+    proof step_tries_one(study, margin, plan, blend, next, point, verdict)
     tally.count(verdict)
+    spec before = bands
     if verdict is :qualifies(clearance) {
-      bands[clearance.rounded_down().units].push(blend.packed())
+      found = clearance.rounded_down().units
+      packed = blend.packed()
+      bands[found].push(packed)
+      spec candidate = Candidate { blend, point, clearance }
+      prove every level in 0..band_count {
+        is_band(bands[level], level, next, study, margin, plan)
+      } by {
+        band_takes(before[level], level, found, packed, candidate, next, study, margin, plan)
+      }
+
+      prove every other: Candidate {
+        if is_same(candidate, other) { not reaches(other.clearance, band_count) }
+      } by {
+        has_one_band(clearance, other.clearance, found, band_count)
+      }
+    } else {
+      prove every level in 0..band_count {
+        is_band(bands[level], level, next, study, margin, plan)
+      } by {
+        band_stays(bands[level], level, blend, next, study, margin, plan)
+      }
     }
   }
 
@@ -52,8 +132,14 @@ fn sort_into_bands(study: Study, margin: Length, plan: Plan) -> (List<List<Packe
 
 // Most of a band is usually crowded out already, and needn't be measured again or sorted.
 fn ranked_in(band: [Packed], study: Study, margin: Length, taken: Taken) -> List<Candidate> {
+  proved require is_in_order(band)
+  claim is_ranked(result) and unpacks(result, band, study, margin, taken)
+
   var candidates = List<Candidate>()
-  for packed in band {
+  for index, packed in band {
+    invariant unpacks(candidates, band[..index], study, margin, taken)
+    invariant has_ties_in_order(candidates)
+
     blend = packed.unpacked()
     point = blend.position(study.solvents)
     if taken.is_near(point) { continue }

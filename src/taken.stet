@@ -9,8 +9,6 @@ pub type Taken { pub readonly spacing: Length, cells: Map<Cell, List<Point>> }
 
 data Cell { polar: Int, hydrogen: Int }
 
-// No share changes by as much as twice the distance moved, so places that are within the spacing
-// are in the same cell or in adjoining ones.
 fn cell_of(point: Point, spacing: Length) -> Cell {
   width = 2 * spacing.units * teas.ticks_per_hundredth + 1
   Cell { polar: point.polar / width, hydrogen: point.hydrogen / width }
@@ -38,6 +36,12 @@ pub fn Taken.is_near(self, point: Point) -> Bool {
   claim result == any place: Point { @has(place) and are_within(point, place, @spacing) }
 
   home = cell_of(point, @spacing)
+  prove every place: Point {
+    if are_within(point, place, @spacing) { adjoin(home, cell_of(place, @spacing)) }
+  } by {
+    near_places_adjoin(point, place, @spacing)
+  }
+
   for polar in home.polar - 1..home.polar + 2 {
     for hydrogen in home.hydrogen - 1..home.hydrogen + 2 {
       places = @cells.get(Cell { polar, hydrogen }) else continue
@@ -46,4 +50,31 @@ pub fn Taken.is_near(self, point: Point) -> Bool {
   }
 
   false
+}
+
+spec fn adjoin(a: Cell, b: Cell) -> Bool {
+  -1 <= a.polar - b.polar <= 1 and -1 <= a.hydrogen - b.hydrogen <= 1
+}
+
+// No share changes by more than twice the distance moved, which is less than a cell's width.
+proof fn near_places_adjoin(a: Point, b: Point, spacing: Length) {
+  require are_within(a, b, spacing)
+  claim adjoin(cell_of(a, spacing), cell_of(b, spacing))
+
+  spec reach = 200 * spacing.units
+  spec polar = a.polar - b.polar
+  spec hydrogen = a.hydrogen - b.hydrogen
+  prove teas.ruler_between(a, b)
+    == (2 * hydrogen + polar) * (2 * hydrogen + polar) + 3 * polar * polar
+  prove teas.ruler_between(a, b)
+    == (2 * polar + hydrogen) * (2 * polar + hydrogen) + 3 * hydrogen * hydrogen
+  quotients_adjoin(a.polar, b.polar, 2 * hydrogen + polar, reach)
+  quotients_adjoin(a.hydrogen, b.hydrogen, 2 * polar + hydrogen, reach)
+}
+
+proof fn quotients_adjoin(a: Int, b: Int, across: Int, reach: Int) {
+  require a >= 0, b >= 0, reach >= 0, across * across + 3 * (a - b) * (a - b) <= reach * reach
+  claim -1 <= a / (reach + 1) - b / (reach + 1) <= 1
+
+  prove -reach <= a - b <= reach
 }
