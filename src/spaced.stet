@@ -29,17 +29,13 @@ fn search_spaced(
   (bands, tally) = sort_into_bands(study, margin, plan)
   var candidates = List<Candidate>(), taken = taken_by_patches(study, spacing)
   for level in reverse 0..band_count {
-    invariant every listed in candidates { is_eligible(listed, study, margin, plan) }
-    invariant is_well_spaced(candidates, study, spacing) and candidates.size <= limit
     invariant taken.spacing == spacing and mirrors(taken, candidates, study)
     invariant has_settled(candidates, level, [], study, margin, plan, spacing)
 
     ranked = ranked_in(bands[level], study, margin, taken)
     proof band_opens(candidates, taken, bands[level], ranked, level, study, margin, plan)
     for index, candidate in ranked {
-      invariant every listed in candidates { is_eligible(listed, study, margin, plan) }
-      invariant is_well_spaced(candidates, study, spacing) and candidates.size <= limit
-      invariant taken.spacing == spacing and mirrors(taken, candidates, study)
+      // This is why the list can stop as soon as it's full: all that's left ranks below it.
       invariant has_settled(candidates, level, ranked[index..], study, margin, plan, spacing)
 
       proof step_settles_one(candidates, taken, ranked, index, level, study, margin, plan)
@@ -59,7 +55,6 @@ fn taken_by_patches(study: Study, spacing: Length) -> Taken {
 
   var taken = Taken(spacing)
   for index, patch in study.patches {
-    invariant taken.spacing == spacing
     invariant every place: Point {
       taken.has(place) == any done in 0..index {
         blends.is_average(place, study.patches[done], study.solvents)

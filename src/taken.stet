@@ -64,6 +64,8 @@ proof fn near_places_adjoin(a: Point, b: Point, spacing: Length) {
   spec reach = 200 * spacing.units
   spec polar = a.polar - b.polar
   spec hydrogen = a.hydrogen - b.hydrogen
+
+  // The ruler's square is a sum of two squares, whichever side is taken as the base.
   prove teas.ruler_between(a, b)
     == (2 * hydrogen + polar) * (2 * hydrogen + polar) + 3 * polar * polar
   prove teas.ruler_between(a, b)

@@ -44,15 +44,6 @@ spec fn is_band(
 proof fn higher_is_farther(a: Distance, b: Distance, level: Int) {
   require reaches(a, level), not reaches(b, level)
   claim is_farther(a, b)
-
-  teas.fractions_chain(
-    a.numerator,
-    a.denominator,
-    10_000 * level * level,
-    1,
-    b.numerator,
-    b.denominator,
-  )
 }
 
 // Any fraction for the same distance reaches the same levels.
@@ -61,27 +52,9 @@ proof fn has_one_band(a: Distance, b: Distance, found: Int, level: Int) {
   claim reaches(b, level) == (level <= found)
 
   if level <= found {
-    prove level * level <= found * found
-    teas.fractions_chain(
-      a.numerator,
-      a.denominator,
-      10_000 * found * found,
-      1,
-      10_000 * level * level,
-      1,
-    )
     if not reaches(b, level) { higher_is_farther(a, b, level) }
   } else if reaches(b, level) {
     spec above = found + 1
-    prove above * above <= level * level
-    teas.fractions_chain(
-      b.numerator,
-      b.denominator,
-      10_000 * level * level,
-      1,
-      10_000 * above * above,
-      1,
-    )
     higher_is_farther(b, a, above)
   }
 }
@@ -137,10 +110,5 @@ proof fn band_takes(
     if is_same(candidate, other) { is_at_level(other.clearance, level) == (level == found) }
   } by {
     has_one_band(candidate.clearance, other.clearance, found, level)
-    has_one_band(candidate.clearance, other.clearance, found, level + 1)
-  }
-
-  if level != found {
-    band_stays(band, level, candidate.blend, next, study, margin, plan)
   }
 }

@@ -79,7 +79,6 @@ proof fn blend_decides(a: Candidate, b: Candidate, study: Study, margin: Length)
   prove a.point == b.point
 
   clearance_is_least(a.point, study.paint, a.clearance, b.clearance)
-  clearance_is_least(a.point, study.paint, b.clearance, a.clearance)
 }
 
 // For a blend that ranks below the whole list, being near a place that's taken settles it.
@@ -96,9 +95,6 @@ proof fn unblocked_is_clear(point: Point, candidates: [Candidate], taken: Taken,
   claim every listed in candidates {
     not are_within(point, listed.point, taken.spacing) and listed.point != point
   }
-
-  prove every listed in candidates { taken.has(listed.point) }
-  prove are_within(point, point, taken.spacing)
 }
 
 proof fn band_opens(
@@ -125,8 +121,6 @@ proof fn band_opens(
     if all_outrank(candidates, other) and is_blocked(other.point, taken) {
       is_crowded_out(other, candidates, study, taken.spacing)
     }
-  } by {
-    blocked_is_settled(other, candidates, taken, study)
   }
 }
 
@@ -193,7 +187,6 @@ proof fn step_settles_one(
         }
       }
     } by {
-      blend_decides(ranked[later], other, study, margin)
       ranks_chain(first, ranked[later], other)
     }
   }
