@@ -29,7 +29,7 @@ pub fn Taken.add(edit self, added: Point) {
   claim @spacing == old @spacing
   claim every place: Point { @has(place) == ((old self).has(place) or place == added) }
 
-  @cells.get_or_insert(cell_of(added, @spacing), []).push(added)
+  _ = @cells.get_or_insert(cell_of(added, @spacing), []).push_unique(added)
 }
 
 pub fn Taken.is_near(self, point: Point) -> Bool {
@@ -42,8 +42,9 @@ pub fn Taken.is_near(self, point: Point) -> Bool {
     near_places_adjoin(point, place, @spacing)
   }
 
-  for polar in home.polar - 1..home.polar + 2 {
-    for hydrogen in home.hydrogen - 1..home.hydrogen + 2 {
+  // The point's own cell is the likeliest to have a place that's near.
+  for polar in [home.polar, home.polar - 1, home.polar + 1] {
+    for hydrogen in [home.hydrogen, home.hydrogen - 1, home.hydrogen + 1] {
       places = @cells.get(Cell { polar, hydrogen }) else continue
       if places.any(place => point.is_within(@spacing, place)) { return true }
     }

@@ -34,3 +34,18 @@ grep -Eq '^Paint outline, 24 corners:( \([0-9. ]+\)){24}$' out
 sed '1,/^Rank/d' out | awk '{ print $3 }' > clearances
 test "$(wc -l < clearances)" -eq 1000
 LC_ALL=C sort -c -s -r -n clearances
+
+# The best blends crowd out millions, and a list that isn't full has been through them all.
+timeout 60 "$PROGRAM" study --margin 2 --step 1 --spacing 5 --top 1000 > out
+grep -q 'more than 5 apart, most clearance first (41 of 13,849,506):$' out
+
+# Nor may a long list of patches, or of candidates, be compared one by one with every blend.
+awk 'BEGIN {
+  print "[patches]"
+  for (n = 0; n < 10000; n++) {
+    printf "%d%% Solvent %d + %d%% Solvent %d\n", n % 99 + 1, n % 13 + 1, 99 - n % 99, n % 17 + 14
+  }
+}' >> study
+timeout 60 "$PROGRAM" study --margin 2 --step 2 --spacing 0.05 --top 100000 > out
+test "$(sed '1,/^Patches already made/d; /^$/,$d' out | wc -l)" -eq 10001
+test "$(sed '1,/^ *Rank/d' out | wc -l)" -eq 100000
