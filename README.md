@@ -25,11 +25,12 @@ If no mixture qualifies, it says so and keeps your margin. It suggests `--step 1
 | `--step N` | Blend in steps of N% by volume, where N divides 100 | 10 |
 | `--ingredients N` | The most solvents in one blend, from 1 to 3 | 3 |
 | `--top N` | The most candidates to list | 10 |
+| `--spacing N` | Leave out a blend that's within this distance of a patch or of a better mixture that's listed, from 0 to 100 | 0 if you have patches, or else no spacing |
 
-The exit code is 0 for a report, even one that says no mixture qualifies, 2 for bad input or options, and 3 if the output couldn't be written, or 141 if a pipe's reader has gone. Thirty solvents in 1% steps make 20 million blends, and take about six seconds.
+The exit code is 0 for a report, even one that says no mixture qualifies, 2 for bad input or options, and 3 if the output couldn't be written, or 141 if a pipe's reader has gone. Thirty solvents in 1% steps make 20 million blends, and take about six seconds. With a spacing, every blend that qualifies is kept until the end, so they also take about 300 MB, or up to 3 GB if nearly all have the same clearance to within 0.01.
 
 ## The input
-Name a file, or send it to standard input. It has three sections, in any order:
+Name a file, or send it to standard input. It needs three sections, in any order:
 
     # Shares are dispersion, polar, hydrogen bonding.
     [solvents]
@@ -48,16 +49,32 @@ Name a file, or send it to standard input. It has three sections, in any order:
 
 A line's three shares have up to two decimal places, and total exactly 100. Each solvent needs its own line, so a name may not have three words in a row that could each be a share, whatever they total. "Shellsol D 40" and "Petroleum ether 40 60" are fine. A region is three or more corners, in order around its outline. It may be concave, but may not cross or touch itself. A `#` begins a comment, which runs to the end of its line.
 
+## Patches
+An optional `[patches]` section, which may come anywhere, has the recipe of each patch that you've made. Write it as the list prints one, with any quotes:
+
+    [patches]
+    70% White spirit + 30% Ethanol  # Monday
+
+A patch may have any number of your solvents, in any order, in whole percentages that total 100. The report shows each one, and marks it on the plot with a small letter:
+
+    Mark  Clearance  Disp.  Polar  Hydr.  Verdict    By volume
+       a      17.49  73.80   8.20  18.00  qualifies  70% White spirit + 30% Ethanol
+
+The verdict is the first that applies of `in paint`, `in margin`, `outside varnish` and `qualifies`. Whatever it is, nothing within the spacing of a patch is listed. If that leaves nothing, the report says "No new mixture".
+
 ## What's proved
-For any solvents, regions, margin and options, these hold of the list that the search returns:
+For any solvents, regions, patches, margin and options, these hold of the list that the search returns:
 - Each mixture is one of the blends that your options allow, and is exactly at the volume-weighted average of its recipe.
 - Each is inside the varnish region and outside the paint region. A point is *inside* if it's on the outline, or if every straight ray from it crosses the outline an odd number of times. It's *outside* if it's off the outline, and every ray crosses an even number of times.
 - Each is farther than the margin from every point of the paint's outline, along its edges too, and from every mixture inside that outline, as a ruler would measure on the equilateral triangle. Its clearance is exactly the distance to the outline's nearest point.
 - No mixture comes before one with more clearance, ties are in the order that NOTES.md gives, and no recipe is listed twice.
-- A blend that qualifies is only left out if the list already has `--top` that rank above it. So the list is empty only if no blend in your steps qualifies. A blend between those steps still might.
+- With a spacing, each is farther than it from every other, and from the volume-weighted average of every patch. The spacing is the one that you gave, or 0 if you gave none and have a patch.
+- The list has at most `--top`. A blend that qualifies is only left out if it's within the spacing of a patch or of a listed mixture that ranks above it, or the list already has `--top` that rank above it. So the list is empty only if no blend in your steps qualifies, or all that do are within the spacing of a patch. A blend between those steps still might be listed.
 
 It's also proved that:
 - The search gets the study that was read, and the margin and options that the command line was read as. The report is given that search's list, with the same study, margin and steps.
+- A patch is judged to qualify just when a tried blend at the same place would. It's judged `in paint` just when it's inside the paint region, and `in margin` just when it's outside that but within the margin, wherever the varnish is.
+- The count of blends that qualify, which chooses between "No new mixture" and "No mixture qualifies", isn't 0 if any does. Its exact value is only tested.
 - An outline is accepted just when, with its repeated corners dropped, it has at least three and doesn't cross, touch or retrace itself.
 - Rounding a clearance down never overstates it, and loses less than 0.01. Rounding a share gives the nearest hundredth.
 - The condition for suggesting finer steps holds just when `--step 1` would try a blend that your steps don't. Printing the suggestion is only tested.
@@ -68,9 +85,12 @@ The proofs begin once the text has been read as figures, and stop before the lis
 ## What's only tested
 - Reading the input and options, with any mix of line endings and spaces, and refusing a repeated name or two solvents on one line. Dropping repeated corners, and which two edges a tangled outline's message names, are compared with a separate model, on every short list of corners on a small grid.
 - The printed list, and the message that nothing qualifies, with its suggestion. Tests run the command on generated studies, read each row back, and check it against its own printed recipe with a separate floating-point model. Recipes are also read back with names that resemble recipes.
+- Reading patches, and refusing bad ones. Printed recipes are read back as patches, with names that resemble recipes.
+- The table of patches, whose verdicts and clearances are read back and checked with the same model, and the message that nothing is new.
+- The heading, and that "--top shows more" appears just when it would, against a plain search.
 - The printed outlines. The same tests read their corners back, and compare them with those that the rows were checked against.
 - The summary's counts of blends, against a plain search.
 - The plot: its shading, its marks and the numbers along its sides. That includes drawing a cell as clear of the paint only if all of it is beyond the margin.
-- The exit codes, and that a search of 20 million blends finishes.
+- The exit codes, and that a search of 20 million blends finishes, within a minute if it has a spacing of 5.
 
 Overflow and indexes are checked as the program runs, wherever the compiler hasn't ruled them out.

@@ -11,14 +11,15 @@ import ./teas { Length }
 // Lists solvent mixtures that lie in a varnish's region of the Teas triangle and stay clear of the
 // paint's. FILE, or standard input, has three sections. Under [solvents], each line is a name and
 // its dispersion, polar and hydrogen bonding shares. Under [varnish] and [paint], each line is the
-// three shares of a corner, in order around the outline.
+// three shares of a corner, in order around the outline. Under an optional fourth, [patches], each
+// line is the recipe of a patch that you've made, as the list prints one.
 data Options {
   file: cli.FileOrDash?,
-  margin: Length,                // how far to stay from the paint region; a side is 100 long
-  step: Step = 10,               // blend in steps of this percentage, which has to divide 100
+  margin: Length,  // how far to stay from the paint region; a side is 100 long
+  step: Step = 10,  // blend in steps of this percentage, which has to divide 100
   ingredients: Ingredients = 3,  // the most solvents in one blend
-  top: Limit = 10,               // the most candidates to list
-  spacing: Length?,              // list only mixtures that are more than this far apart
+  top: Limit = 10,  // the most candidates to list
+  spacing: Length?,  // list only mixtures more than this far from each other and from patches
 }
 
 Options is cli.Cli { file as "FILE" }
