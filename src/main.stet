@@ -5,6 +5,7 @@ import system
 import ./blends { Ingredients, Plan, Step }
 import ./input
 import ./ladder { Limit }
+import ./pipette { Batch }
 import ./report
 import ./teas { Length }
 
@@ -20,6 +21,7 @@ data Options {
   ingredients: Ingredients = 3,  // the most solvents in one blend
   top: Limit = 10,  // the most candidates to list
   spacing: Length?,  // list only mixtures more than this far from each other and from patches
+  batch: Batch?,  // show what to measure out to mix this many millilitres of each candidate
 }
 
 Options is cli.Cli { file as "FILE" }
@@ -42,7 +44,7 @@ fn main() -> u8 {
   }
 
   // The report is of what that search found.
-  claim before report.render(reported, margin, tried, listed) {
+  claim before report.render(reported, margin, tried, listed, _) {
     last ladder.search(reported, margin, tried, _, _) returned best and best == listed
   }
 
@@ -57,7 +59,8 @@ fn main() -> u8 {
   study = input.parse(contents) catch mistake { return report_error(2, mistake.message()) }
   plan = Plan { step: options.step, max_ingredients: options.ingredients }
   found = ladder.search(study, options.margin, plan, options.top, options.spacing)
-  io.with_stdout(add => add(report.render(study, options.margin, plan, found))) catch e {
+  text = report.render(study, options.margin, plan, found, options.batch)
+  io.with_stdout(add => add(text)) catch e {
     return report_error(3, "the output is incomplete: {e}")
   }
 

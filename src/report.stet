@@ -1,7 +1,8 @@
 // What the user reads.
 import unicode
 import ./blends { Blend, Plan, Solvent }
-import ./ladder { Ladder, PatchVerdict, Study, Tally }
+import ./ladder { Candidate, Ladder, PatchVerdict, Study, Tally }
+import ./pipette { Batch, Portion }
 import ./plot { Plot, Shade }
 import ./region { Region }
 import ./teas { Length }
@@ -10,7 +11,13 @@ const solvent_symbols = "ABCDEFGHIJKLMNOPQRSTUVWYZ"  // X would look like the pa
 const patch_symbols = solvent_symbols.lower_ascii()
 const rank_symbols = "123456789"
 
-pub fn render(study: Study, margin: Length, plan: Plan, ladder: Ladder) -> Text {
+pub fn render(
+  study: Study,
+  margin: Length,
+  plan: Plan,
+  ladder: Ladder,
+  batch: Batch? = none,
+) -> Text {
   // The tables add their marks to the plot, so it's drawn after them. A cell keeps its first
   // mark, so candidates go first, then patches, then solvents.
   var plot = Plot(study, margin)
@@ -29,7 +36,13 @@ pub fn render(study: Study, margin: Length, plan: Plan, ladder: Ladder) -> Text 
   solvents = solvent_table(study.solvents, edit plot)
   outlines = outline_line("Varnish", study.varnish) + outline_line("Paint", study.paint)
   summary = summary_of(ladder.tally, margin, plan)
-  [plot.draw(), shade_key(), solvents, outlines + patches, summary, findings].join("\n")
+  amounts = if batch is some(size) and not ladder.candidates.is_empty() {
+    "\nTo mix {size} ml of each:\n{amount_table(ladder.candidates, study.solvents, size)}"
+  } else {
+    ""
+  }
+
+  [plot.draw(), shade_key(), solvents, outlines + patches, summary, findings + amounts].join("\n")
 }
 
 fn shade_key() -> Text {
@@ -141,6 +154,20 @@ fn candidate_table(study: Study, ladder: Ladder, edit plot: Plot) -> Text {
   unicode.format_table(rows, [:right; 6])
 }
 
+fn amount_table(candidates: [Candidate], solvents: [Solvent], batch: Batch) -> Text {
+  var rows: List<List<Text>> = [["Rank", "Measure out"]]
+  for index, candidate in candidates {
+    instruction = match pipette.measure(candidate.blend, batch) {
+      some(portions) => measured_recipe(portions, solvents)
+      none => "Can't be measured exactly."
+    }
+
+    rows.push(["{index + 1}", instruction])
+  }
+
+  unicode.format_table(rows, [:right])
+}
+
 fn share_cells(point: teas.Point) -> List<Text> {
   [point.dispersion, point.polar, point.hydrogen].map(ticks => "{teas.nearest_figure(ticks)}")
 }
@@ -148,6 +175,12 @@ fn share_cells(point: teas.Point) -> List<Text> {
 fn recipe(blend: Blend, solvents: [Solvent]) -> Text {
   blend.parts
     .map(part => "{part.percent}% {as_ingredient(solvents[part.solvent].name)}")
+    .join(" + ")
+}
+
+fn measured_recipe(portions: [Portion], solvents: [Solvent]) -> Text {
+  portions
+    .map(portion => "{portion.amount} ml {as_ingredient(solvents[portion.solvent].name)}")
     .join(" + ")
 }
 
