@@ -472,10 +472,10 @@ test "amounts aren't rounded, since that could put a mixture in the margin" with
 
       To mix 5 ml of each:
       Rank  Measure out
-         1  Can't be measured exactly.
-         2  Can't be measured exactly.
-         3  Can't be measured exactly.
-         4  Can't be measured exactly.
+         1  Can't be measured exactly: try --batch 10.
+         2  Can't be measured exactly: try --batch 10.
+         3  Can't be measured exactly: try --batch 10.
+         4  Can't be measured exactly: try --batch 10.
          5  3.7 ml White spirit + 0.4 ml Toluene + 0.9 ml Ethanol
          6  4.0 ml White spirit + 0.3 ml Isopropanol + 0.7 ml Ethanol
 
@@ -812,4 +812,48 @@ test "each printed patch is judged as on paper, and the printed list keeps its d
       expect places.any(place => measure_between(place, average(recipe, paper.solvents)) <= reach)
     }
   })
+}
+
+// A percentage of a batch as a calculator gives it, or none if that has more than one decimal
+// place.
+fn by_hand(percent: Int, batch: Int) -> Text? {
+  amount = (F64(percent) / 100.0 * F64(batch)).to_fixed(2)
+  Text(try amount.strip_suffix("0"))
+}
+
+// What to measure out for a row of the list, or none if the pipette can't.
+fn row_by_hand(line: Str, batch: Int) -> Text? {
+  var amounts = List<Text>()
+  for part in line.words().list()[6..].join(" ").split_text(" + ") {
+    (digits, some(name)) = part.cut_text("% ") else panic("{part} isn't an ingredient")
+    percent = digits.to_int() else panic("{digits} isn't a percentage")
+    amounts.push("{try by_hand(percent, batch)} ml {name}")
+  }
+
+  amounts.join(" + ")
+}
+
+fn check_amounts(arguments: Str, batch: Batch) {
+  (_, some(list)) = findings(arguments, portrait.utf8_lossy()).cut_text("By volume\n")
+    else panic("the example has candidates")
+  listed = list.lines()
+  var suggested = batch + 1
+  while listed.any(line => row_by_hand(line, suggested) is none) { suggested += 1 }
+
+  rows = listed.map(line => {
+    instruction =
+      row_by_hand(line, batch) else "Can't be measured exactly: try --batch {suggested}."
+    "{line[..4]}  {instruction}\n"
+  })
+
+  expect added_by_batch(batch, arguments)
+    == "\nTo mix {batch} ml of each:\nRank  Measure out\n{rows.join("")}"
+}
+
+test "each row's amounts are its printed percentages of the batch, or it suggests a batch" (
+  batch: Batch,
+  top: SmallLimit,
+) with scenarios {
+  plan = each("--step 1 --ingredients 2", "--step 4", "--step 5", "--step 10", "--step 25")
+  with_tool(() => check_amounts("--margin 5 --top {top} {plan}", batch))
 }

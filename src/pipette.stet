@@ -19,6 +19,14 @@ pub fn measure(blend: Blend, batch: Batch) -> List<Portion>? {
   })
 }
 
+// The smallest batch, from `least` up, at which all of the blends can be measured.
+pub fn smallest_batch(blends: [Blend], least: Batch) -> Batch {
+  // Any multiple of 10 will do, so this stays within a Batch's range.
+  var batch: Batch = least
+  while not blends.all(blend => can_measure(blend, batch)) { batch += 1 }
+  batch
+}
+
 fn can_measure(blend: Blend, batch: Batch) -> Bool {
   blend.parts.all(part => hundredths(part, batch) % 10 == 0)
 }

@@ -26,3 +26,12 @@ test "steps of 10% suit any batch, and a multiple of 10 ml suits any step" {
   (step, batch) = each((10, 1), (10, 7), (10, 499), (1, 10), (1, 500))
   expect all_recipes(3, step, 3).all(recipe => measure(blend_of(recipe), batch) is not none)
 }
+
+test "the smallest batch that will do has to suit every blend" {
+  (quarters, fiftieths) = (blend_of([75, 25]), blend_of([98, 2]))
+  expect smallest_batch([quarters], 3) == 4 and smallest_batch([quarters], 4) == 4
+  expect smallest_batch([fiftieths], 3) == 5
+  expect smallest_batch([quarters, fiftieths], 3) == 10
+  expect smallest_batch([quarters, fiftieths], 491) == 500
+  expect smallest_batch([], 3) == 3
+}

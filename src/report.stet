@@ -155,11 +155,13 @@ fn candidate_table(study: Study, ladder: Ladder, edit plot: Plot) -> Text {
 }
 
 fn amount_table(candidates: [Candidate], solvents: [Solvent], batch: Batch) -> Text {
+  listed = candidates.map(candidate => copy candidate.blend)
+  suggested = pipette.smallest_batch(listed, batch)
   var rows: List<List<Text>> = [["Rank", "Measure out"]]
-  for index, candidate in candidates {
-    instruction = match pipette.measure(candidate.blend, batch) {
+  for index, blend in listed {
+    instruction = match pipette.measure(blend, batch) {
       some(portions) => measured_recipe(portions, solvents)
-      none => "Can't be measured exactly."
+      none => "Can't be measured exactly: try --batch {suggested}."
     }
 
     rows.push(["{index + 1}", instruction])
