@@ -48,6 +48,11 @@ fn main() -> u8 {
     last ladder.search(reported, margin, tried, _, _) returned best and best == listed
   }
 
+  // Its amounts are for the batch that was asked for.
+  claim before report.render(_, _, _, _, batch) {
+    any cli.read<Options>(_, _, _, _, _) returned asked { batch == asked.batch }
+  }
+
   options = cli.read<Options>("solvent-ladder", reject_repeats: true) catch e {
     return cli.report(e)
   }
