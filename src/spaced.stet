@@ -33,6 +33,8 @@ fn search_spaced(
     invariant has_settled(candidates, level, [], study, margin, plan, spacing)
 
     ranked = ranked_in(bands[level], study, margin, taken)
+
+    // The higher bands are settled, so this one's blends are all that's left at its level.
     proof band_opens(candidates, taken, bands[level], ranked, level, study, margin, plan)
     for index, candidate in ranked {
       // This is why the list can stop as soon as it's full: all that's left ranks below it.

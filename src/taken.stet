@@ -69,6 +69,8 @@ proof fn near_places_adjoin(a: Point, b: Point, spacing: Length) {
   // The ruler's square is a sum of two squares, whichever side is taken as the base.
   prove teas.ruler_between(a, b)
     == (2 * hydrogen + polar) * (2 * hydrogen + polar) + 3 * polar * polar
+
+  // This second form is the one that bounds the hydrogen share.
   prove teas.ruler_between(a, b)
     == (2 * polar + hydrogen) * (2 * polar + hydrogen) + 3 * hydrogen * hydrogen
   quotients_adjoin(a.polar, b.polar, 2 * hydrogen + polar, reach)

@@ -38,6 +38,8 @@ proof fn crossing_is_common(a: Edge, b: Edge) {
   spec whole = (b.turn(a.start) - b.turn(a.end)).abs()
   spec on_a = Fraction { part: b.turn(a.start).abs(), whole }
   spec on_b = Fraction { part: a.turn(b.start).abs(), whole }
+
+  // Those places on the two edges have the same polar share.
   prove share_at(a.start.polar, a.end.polar, on_a) == share_at(b.start.polar, b.end.polar, on_b)
 
   // The same goes for the other share that fixes a point.
