@@ -46,6 +46,15 @@ awk 'BEGIN {
     printf "%d%% Solvent %d + %d%% Solvent %d\n", n % 99 + 1, n % 13 + 1, 99 - n % 99, n % 17 + 14
   }
 }' >> study
-timeout 60 "$PROGRAM" study --margin 2 --step 2 --spacing 0.05 --top 100000 > out
+timeout 60 "$PROGRAM" study --margin 2 --step 2 --spacing 0.05 --top 100000 --batch 500 > out
 test "$(sed '1,/^Patches already made/d; /^$/,$d' out | wc -l)" -eq 10001
-test "$(sed '1,/^ *Rank/d' out | wc -l)" -eq 100000
+sed '1,/^ *Rank/d; /^$/,$d' out > list
+test "$(wc -l < list)" -eq 100000
+
+# Each has its row of amounts, under the same rank in a column as wide, and 1% is 5 ml.
+awk '{
+  printf "%s", substr($0, 1, 7)
+  for (i = 7; i <= NF; i++) printf " %s", ($i ~ /%$/ ? $i * 5 ".0 ml" : $i)
+  print ""
+}' list > expected
+sed '1,/^  Rank  Measure out$/d' out | cmp - expected
