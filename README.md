@@ -26,6 +26,7 @@ If no mixture qualifies, it says so and keeps your margin. It suggests `--step 1
 | `--ingredients N` | The most solvents in one blend, from 1 to 3 | 3 |
 | `--top N` | The most candidates to list | 10 |
 | `--spacing N` | Leave out a blend that's within this distance of a patch or of a better mixture that's listed, from 0 to 100 | 0 if you have patches, or else no spacing |
+| `--batch N` | Show what to measure out to mix N millilitres of each candidate, where N is a whole number from 1 to 500 | no amounts |
 
 The exit code is 0 for a report, even one that says no mixture qualifies, 2 for bad input or options, and 3 if the output couldn't be written, or 141 if a pipe's reader has gone. Thirty solvents in 1% steps make 20 million blends, and take about six seconds. With a spacing, every blend that qualifies is kept until the end, so they also take about 300 MB, or up to 3 GB if nearly all have the same clearance to within 0.01.
 
@@ -62,6 +63,20 @@ A patch may have any number of your solvents, in any order, in whole percentages
 
 The verdict is the first that applies of `in paint`, `in margin`, `outside varnish` and `qualifies`. Whatever it is, nothing within the spacing of a patch is listed. If that leaves nothing, the report says "No new mixture".
 
+## Amounts to measure out
+With `--batch`, one more table ends the report, unless no mixture is listed. The list and your patches stay in percentages.
+
+    To mix 5 ml of each:
+    Rank  Measure out
+       1  4.0 ml White spirit + 1.0 ml Ethanol
+       2  3.5 ml White spirit + 0.5 ml Toluene + 1.0 ml Isopropanol
+
+Amounts are in tenths of a millilitre, and are never rounded, since that would make a different mixture, which might be within your margin. So a mixture that needs, say, 15% of 5 ml gets no amounts. Its row gives the next larger batch at which the whole list can be measured:
+
+       1  Can't be measured exactly: try --batch 6.
+
+That never happens with the default step, or with a batch that's a multiple of 10.
+
 ## What's proved
 For any solvents, regions, patches, margin and options, these hold of the list that the search returns:
 - Each mixture is one of the blends that your options allow, and is exactly at the volume-weighted average of its recipe.
@@ -72,7 +87,9 @@ For any solvents, regions, patches, margin and options, these hold of the list t
 - The list has at most `--top`. A blend that qualifies is only left out if it's within the spacing of a patch or of a listed mixture that ranks above it, or the list already has `--top` that rank above it. So the list is empty only if no blend in your steps qualifies, or all that do are within the spacing of a patch. A blend between those steps still might be listed.
 
 It's also proved that:
-- The search gets the study that was read, and the margin and options that the command line was read as. The report is given that search's list, with the same study, margin and steps.
+- The search gets the study that was read, and the margin and options that the command line was read as. The report is given that search's list, with the same study, margin and steps, and the batch that the command line was read as.
+- A mixture has amounts just when each of its percentages of the batch is a whole number of tenths of a millilitre. Each amount is then exactly that percentage, of the same solvent, and at least 0.1 ml. They total exactly the batch, and mixing them gives a liquid at the very place that was judged.
+- The batch that's worked out for a list is the smallest, from yours up, at which all of its mixtures have amounts.
 - A patch is judged to qualify just when a tried blend at the same place would. It's judged `in paint` just when it's inside the paint region, and `in margin` just when it's outside that but within the margin, wherever the varnish is.
 - The count of blends that qualify, which chooses between "No new mixture" and "No mixture qualifies", isn't 0 if any does. Its exact value is only tested.
 - An outline is accepted just when, with its repeated corners dropped, it has at least three and doesn't cross, touch or retrace itself.
@@ -87,6 +104,7 @@ The proofs begin once the text has been read as figures, and stop before the lis
 - The printed list, and the message that nothing qualifies, with its suggestion. Tests run the command on generated studies, read each row back, and check it against its own printed recipe with a separate floating-point model. Recipes are also read back with names that resemble recipes.
 - Reading patches, and refusing bad ones. Printed recipes are read back as patches, with names that resemble recipes.
 - The table of patches, whose verdicts and clearances are read back and checked with the same model, and the message that nothing is new.
+- The table of amounts, and the batch that it suggests. Tests work each row out again from the list's printed percentages, and check that the rest of the report is as it is without `--batch`.
 - The heading, and that "--top shows more" appears just when it would, against a plain search.
 - The printed outlines. The same tests read their corners back, and compare them with those that the rows were checked against.
 - The summary's counts of blends, against a plain search.
