@@ -78,26 +78,33 @@ Amounts are in tenths of a millilitre, and are never rounded, since that would m
 That never happens with the default step, or with a batch that's a multiple of 10.
 
 ## What's proved
-For any solvents, regions, patches, margin and options, these hold of the list that the search returns:
-- Each mixture is one of the blends that your options allow, and is exactly at the volume-weighted average of its recipe.
-- Each is inside the varnish region and outside the paint region. A point is *inside* if it's on the outline, or if every straight ray from it crosses the outline an odd number of times. It's *outside* if it's off the outline, and every ray crosses an even number of times.
-- Each is farther than the margin from every point of the paint's outline, along its edges too, and from every mixture inside that outline, as a ruler would measure on the equilateral triangle. Its clearance is exactly the distance to the outline's nearest point.
-- No mixture comes before one with more clearance, ties are in the order that NOTES.md gives, and no recipe is listed twice.
-- With a spacing, each is farther than it from every other, and from the volume-weighted average of every patch. The spacing is the one that you gave, or 0 if you gave none and have a patch.
-- The list has at most `--top`. A blend that qualifies is only left out if it's within the spacing of a patch or of a listed mixture that ranks above it, or the list already has `--top` that rank above it. So the list is empty only if no blend in your steps qualifies, or all that do are within the spacing of a patch. A blend between those steps still might be listed.
+The proofs cover the calculations, for any solvents, regions, patches, margin and options, in runs that finish. Reading your text and putting the report together are only tested. That includes giving each row of a table the right mixture, margin and batch, and printing its answer.
 
-It's also proved that:
-- The search gets the study that was read, and the margin and options that the command line was read as. The report is given that search's list, with the same study, margin and steps, and the batch that the command line was read as.
-- A mixture has amounts just when each of its percentages of the batch is a whole number of tenths of a millilitre. Each amount is then exactly that percentage, of the same solvent, and at least 0.1 ml. They total exactly the batch, and mixing them gives a liquid at the very place that was judged.
-- The batch that's worked out for a list is the smallest, from yours up, at which all of its mixtures have amounts.
-- A patch is judged to qualify just when a tried blend at the same place would. It's judged `in paint` just when it's inside the paint region, and `in margin` just when it's outside that but within the margin, wherever the varnish is.
-- The count of blends that qualify, which chooses between "No new mixture" and "No mixture qualifies", isn't 0 if any does. Its exact value is only tested.
-- An outline is accepted just when, with its repeated corners dropped, it has at least three and doesn't cross, touch or retrace itself.
-- Rounding a clearance down never overstates it, and loses less than 0.01. Rounding a share gives the nearest hundredth.
-- The condition for suggesting finer steps holds just when `--step 1` would try a blend that your steps don't. Printing the suggestion is only tested.
+The list:
+- It's worked out from the solvents, outlines, patches and options that were read. The report is given that list, with the same figures, margin, steps and batch.
+- Each mixture is a blend that your options allow, and is exactly at the volume-weighted average of its recipe.
+- Each is inside the varnish region and outside the paint region. An outline is part of its region. Any other point is inside if every straight ray from it crosses the outline an odd number of times.
+- Each is farther than the margin from the paint region, including every point along its edges, as a ruler would measure on the equilateral triangle. Its clearance is exactly the distance to the nearest point of the paint's outline.
+- The most clearance comes first, ties are in the order that NOTES.md gives, and no recipe is listed twice.
+- With a spacing, each is farther than it from every other, and from every patch. The spacing is the one that you gave, or 0 if you gave none and have a patch.
+- The list has at most `--top` mixtures. A blend that qualifies is left out only if the list is full of better ones, or it's within the spacing of a patch or of a better mixture that's listed.
+- So the list is empty only if no blend in your steps qualifies, or all that do are within the spacing of a patch. Finer steps might still find one.
+
+Amounts:
+- A mixture gets amounts just when all of them come to whole tenths of a millilitre.
+- Each amount is exactly its solvent's percentage of the batch, and is at least 0.1 ml. The amounts total exactly the batch, and make the very mixture that was judged.
+- The suggested batch is the smallest, from yours up, at which every listed mixture gets amounts.
+
+Patches:
+- A patch qualifies just when a tried blend at the same place would.
+- It's `in paint` just when it's inside the paint region, and `in margin` just when it's outside that but within the margin. The varnish makes no difference to either.
+
+The rest:
+- An outline is accepted just when it has at least three corners, and doesn't cross, touch or retrace itself. Dropping repeated corners beforehand is only tested.
+- If any blend qualifies, the count of those that do isn't 0. That count chooses between "No new mixture" and "No mixture qualifies". Its exact value is only tested.
+- A clearance is rounded down, by less than 0.01. A share is rounded to the nearest hundredth.
+- The tool works out correctly whether `--step 1` would try a blend that your steps don't. Suggesting finer steps when it would is only tested.
 - Placing a blend and judging it can't overflow.
-
-The proofs begin once the text has been read as figures, and stop before the list is turned into text. They're about runs that finish.
 
 ## What's only tested
 - Reading the input and options, with any mix of line endings and spaces, and refusing a repeated name or two solvents on one line. Dropping repeated corners, and which two edges a tangled outline's message names, are compared with a separate model, on every short list of corners on a small grid.
