@@ -1,7 +1,7 @@
 # Notes
 
 ## Open questions about the spec
-- **What should `--batch` show for a mixture whose percentages aren't whole tenths of a millilitre?** 15% of 5 ml is 0.75 ml. The ticket asks for amounts in every row, but rounded ones make a different mixture from the one that was judged, against rules 1 to 4. On the example, `--margin 20.8 --step 1` lists 79% White spirit + 2% Toluene + 19% Ethanol. For 5 ml that rounds to 3.9 + 0.1 + 1.0 ml, which is inside the margin. So for now such a row has no amounts, and suggests a batch that works. This never happens with the default step, or with a batch that's a multiple of 10. Would you rather have the search try only blends that your batch can measure, which would change the list?
+None.
 
 ## Rules that must always hold
 1. Every mixture that I'm offered lies in the varnish region.
@@ -41,7 +41,7 @@
 - Patches may come before their solvents, so an unknown solvent is reported only when no line has another mistake.
 - If there are patches, their table comes between the outlines and "Tried", in the input's order, even when nothing qualifies. Its figures and recipes are printed as in the list.
 - A patch's verdict is the first that applies of `in paint`, `in margin`, `outside varnish` and `qualifies`, and one in the paint has `-` for its clearance. Every patch keeps its neighbors off the list, whatever its verdict.
-- `--batch` is a whole number of millilitres from 1 to 500. If any mixture is listed, the report then ends with an empty line and a table of amounts, with a row for each. Ranks and names are as in the list, and amounts have one decimal place. Patches get no amounts.
+- `--batch` is a whole number of millilitres from 1 to 500, and never changes the list. If any mixture is listed, the report then ends with an empty line and a table of amounts, with a row for each. Ranks and names are as in the list, and amounts have one decimal place. Patches get no amounts.
 - Amounts are never rounded. If one of a mixture's isn't a whole number of tenths, its row has none, and says "Can't be measured exactly: try --batch N." N is the next larger batch at which every listed mixture can be. The other rows keep their amounts, and the exit code is 0.
 - On the plot, ranks 1 to 9 are digits and later ones are `*`. The first 25 solvents are capital letters and the first 25 patches are small ones, both skipping X, and later ones are `@`. A cell shows its best candidate, else its first patch, else its first solvent, and every Mark column gives what the cell shows.
 - A cell is shaded as part of a region if the outline passes through it, and as margin if any of it is within the margin. So regions and the margin look a little larger than they are, and a candidate's mark may sit among the margin's cells. The list doesn't depend on the plot.
