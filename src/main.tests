@@ -557,6 +557,18 @@ test "a name can't send control codes to the terminal" with scenarios {
   })
 }
 
+test "direction marks and control characters are left out of the report" with scenarios {
+  with_tool(() => {
+    plain = portrait_with("80% White spirit + 20% Ethanol")
+    pasted = plain
+      .replace("\nWhite", "\nWhi\u{7}te")
+      .replace("\nToluene", "\n\u{2068}Toluene\u{2069}")
+      .replace("\nEthanol", "\n\u{202a}Ethanol\u{202c}")
+    options = "--margin 5 --top 2 --batch 5"
+    expect report_of(options, pasted) == report_of(options, plain)
+  })
+}
+
 test "bad input exits with 2, and prints no report" with scenarios {
   with_tool(() => {
     expect run_command("x --margin 5")
