@@ -161,3 +161,79 @@ test "a printed recipe is read back as the same patch" (pieces: [List<Piece>; 3]
   printed = recipe(blend, input.parse(text).solvents)
   expect input.parse("{text}[patches]\n{printed}").patches == [blend]
 }
+
+// Every blend of these solvents qualifies.
+fn input_with(names: [Text]) -> Text {
+  shelf = names.map(name => "{name} 80 10 10\n").join("")
+  "[varnish]\n100 0 0\n50 50 0\n50 0 50\n[paint]\n0 100 0\n20 80 0\n0 80 20\n[solvents]\n{shelf}"
+}
+
+// Pastes the whole list back as patches, and returns the report that it came from.
+fn check_list_pastes_back(names: [Text], step: blends.Step) -> Text {
+  study = input.parse(input_with(names))
+  plan = Plan { step, max_ingredients: 3 }
+  found = ladder.search(study, 0, plan, 10_000)
+  report = render(study, 0, plan, found, 10)
+  recipes = table_rows(report, "By volume").map(row => row[6..].join(" "))
+  expect recipes.size >= names.size
+  expect input.parse("{input_with(names)}[patches]\n{recipes.join("\n")}").patches
+    == found.candidates.map(candidate => copy candidate.blend)
+  report
+}
+
+fn chars_where(is_wanted: fn(Char) -> Bool) -> List<Char> {
+  var chars = List<Char>()
+  for code in 0..0x110000 {
+    if Char.of(u32(code)) is some(char) and is_wanted(char) { chars.push(char) }
+  }
+
+  chars
+}
+
+test "the list pastes back with any invisible character in a name, and shows no sign of it" {
+  unseen = chars_where(char => {
+    (char is '\u{0}'..='\u{1f}' | '\u{7f}'..='\u{9f}' or unicode.is_default_ignorable(char))
+      and not char.is_space()
+  })
+
+  names = unseen.map(char => "{char}N{char}o. {char} {Int(char)}{char}")
+  expect not check_list_pastes_back(names, 100).contains("\u{fffd}")
+}
+
+test "the list pastes back with any character in a name that a terminal mustn't be sent" {
+  unsafe = chars_where(char => char.is_unsafe_to_print() and not char.is_space())
+  report = check_list_pastes_back(unsafe.map(char => "N{char}o. {Int(char)}"), 100)
+  expect report.char_list().all(char => char == '\n' or not char.is_unsafe_to_print())
+}
+
+type Fragment = piece(Piece) | byte(u8) | any_char(Char) | hebrew | override | joiner
+
+fn Fragment.spelled(self) -> Text {
+  char: Char = match self {
+    :piece(piece) => return piece.text
+    :byte(code) => Char(code)
+    :any_char(drawn) => drawn
+    :hebrew => '\u{5d0}'
+    :override => '\u{202e}'
+    :joiner => '\u{200d}'
+  }
+
+  // These may end the line, and so can't be in a name.
+  if char.is_space() or char == '#' { " " } else { "{char}" }
+}
+
+test "the list pastes back as the same mixtures, whatever the names" (drawn: [List<Fragment>; 3]) {
+  names = List.filled_by(3, n => {
+    parts = drawn[n].map(fragment => fragment.spelled())
+    half = parts.size / 2
+    "{parts[..half].join("")}No.{n}{parts[half..].join("")}"
+  })
+
+  _ = check_list_pastes_back(names, 25)
+}
+
+// Persian is misspelled without its non-joiners.
+test "an invisible character that does no harm is printed as it was written" {
+  name: Text = "Ethan{each("\u{ad}", "\u{200b}", "\u{200c}", "\u{200d}", "\u{fe0f}")}ol"
+  expect check_list_pastes_back([copy name], 100).count(" {name}\n") == 3
+}
