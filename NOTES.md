@@ -17,6 +17,7 @@ None.
 11. A patch is said to qualify just when a tried blend at the same place would.
 12. Every amount is one that my pipette can measure, in tenths of a millilitre, and none is 0.0 ml.
 13. A mixture's amounts total exactly the batch.
+14. Any recipe that the list prints can be pasted back as a patch, and means the same mixture.
 
 ## Other rules
 - The margin and clearances are measured on a triangle whose sides are 100 long, so moving one share from one attraction to another is a distance of 1.
@@ -28,6 +29,8 @@ None.
 - Shares in the tables are rounded to the nearest hundredth, so a row may not total 100. Decisions use the exact values.
 - A name is what stands before a line's last three words. It's refused if it has three words in a row that would each be accepted as a share, whatever they total. Words such as `6,` and `6%` aren't shares, so they don't count. A mistake in the line's own shares is reported first.
 - Two solvents can't have the same name, ignoring case, spacing between words and invisible characters. A section can't appear twice, and an option can't be given twice.
+- A character is invisible if Unicode says that it's ignorable by default, or if it's a control character that isn't a space or a line ending. The report leaves a name's control characters and direction marks out, and keeps its other invisible characters, such as joiners.
+- The private-use characters U+10FE80 to U+10FEFF print as `�`, and count as that when names are matched.
 - Any of Unicode's spaces, such as a no-break space, separates words and figures.
 - A line ends at LF, CR LF, a lone CR, a vertical tab, a form feed, or Unicode's NEL, line separator or paragraph separator. They may be mixed, and each counts toward a message's line number.
 - A corner that repeats the one before it, or a last corner that repeats the first, is ignored.

@@ -2,6 +2,7 @@
 import unicode
 import ./blends { Blend, Part, Percent, Solvent }
 import ./ladder { Study }
+import ./names { as_it_looks, key_of }
 import ./region { Region }
 import ./teas { Figure, Point, Share, Shares }
 
@@ -154,18 +155,6 @@ fn Draft.add_solvent(edit self, words: [Str]) {
 // Three in a row are most likely another solvent's, from a table that was printed in columns.
 fn has_three_shares(words: [Str]) -> Bool {
   words.split_where(word => as_share(word) is none).any(run => run.size >= 3)
-}
-
-// A recipe has only the name to say which solvent it means, so what doesn't show doesn't count.
-fn key_of(name: Str) -> Text { unicode.name_key(as_it_looks(name)) }
-
-fn as_it_looks(text: Str) -> Text {
-  var visible = ""
-  for char in text.chars {
-    if not unicode.is_default_ignorable(char) { visible.push_char(char) }
-  }
-
-  unicode.words(visible).join(" ")
 }
 
 fn Draft.blend_of(self, patch: Patch) -> Blend {

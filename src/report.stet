@@ -2,6 +2,7 @@
 import unicode
 import ./blends { Blend, Plan, Solvent }
 import ./ladder { Candidate, Ladder, PatchVerdict, Study, Tally }
+import ./names { as_printed }
 import ./pipette { Batch, Portion }
 import ./plot { Plot, Shade }
 import ./region { Region }
@@ -54,7 +55,7 @@ fn solvent_table(solvents: [Solvent], edit plot: Plot) -> Text {
   for index, solvent in solvents {
     point = solvent.shares.point()
     mark = plot.mark(point, Char(solvent_symbols.get(index) else '@'))
-    rows.push(["{mark}"].list() + share_cells(point) + [solvent.name])
+    rows.push(["{mark}"].list() + share_cells(point) + [as_printed(solvent.name)])
   }
 
   unicode.format_table(rows, [:right; 4])
@@ -187,8 +188,9 @@ fn measured_recipe(portions: [Portion], solvents: [Solvent]) -> Text {
 }
 
 fn as_ingredient(name: Str) -> Text {
-  if not blends.needs_quotes(name) { return name }
-  escaped = name.replace("\"", "\"\"")
+  printed = as_printed(name)
+  if not blends.needs_quotes(printed) { return printed }
+  escaped = printed.replace("\"", "\"\"")
   "\"{escaped}\""
 }
 
