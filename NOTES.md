@@ -18,6 +18,7 @@ None.
 12. Every amount is one that my pipette can measure, in tenths of a millilitre, and none is 0.0 ml.
 13. A mixture's amounts total exactly the batch.
 14. Any recipe that the list prints can be pasted back as a patch, and means the same mixture.
+15. In a recipe or a row of amounts, each figure is displayed beside its own solvent, whatever the names' script.
 
 ## Other rules
 - The margin and clearances are measured on a triangle whose sides are 100 long, so moving one share from one attraction to another is a distance of 1.
@@ -26,6 +27,7 @@ None.
 - Shares that total 99 or 101 are refused, and never rescaled. Spellings such as `+90` and `9e1` are accepted, and read exactly.
 - Ties in clearance go to the blend with fewer solvents, then to the solvents that come first in the input, then to the one with less of its first solvent, and then of its second.
 - A recipe names its solvents in the input's order. Neat solvents count as blends. A name that has a `+` or a `"` is put in quotes, with its own quotes doubled.
+- A right-to-left letter, which earns a name its left-to-right marks, is any printed character in Unicode's bidirectional class R or AL. So the Hebrew geresh and the Arabic question mark count, since they would break rule 15, and Arabic digits don't.
 - Shares in the tables are rounded to the nearest hundredth, so a row may not total 100. Decisions use the exact values.
 - A name is what stands before a line's last three words. It's refused if it has three words in a row that would each be accepted as a share, whatever they total. Words such as `6,` and `6%` aren't shares, so they don't count. A mistake in the line's own shares is reported first.
 - Two solvents can't have the same name, ignoring case, spacing between words and invisible characters. A section can't appear twice, and an option can't be given twice.

@@ -2,7 +2,7 @@
 import unicode
 import ./blends { Blend, Plan, Solvent }
 import ./ladder { Candidate, Ladder, PatchVerdict, Study, Tally }
-import ./names { as_printed }
+import ./names { as_printed, has_right_to_left }
 import ./pipette { Batch, Portion }
 import ./plot { Plot, Shade }
 import ./region { Region }
@@ -11,6 +11,7 @@ import ./teas { Length }
 const solvent_symbols = "ABCDEFGHIJKLMNOPQRSTUVWYZ"  // X would look like the paint's shading.
 const patch_symbols = solvent_symbols.lower_ascii()
 const rank_symbols = "123456789"
+const left_to_right_mark = "\u{200e}"
 
 pub fn render(
   study: Study,
@@ -89,7 +90,7 @@ fn patch_table(study: Study, margin: Length, edit plot: Plot) -> Text {
     )
   }
 
-  unicode.format_table(rows, [:right; 5])
+  format_with_recipes(rows, [:right; 5])
 }
 
 table wording_of(verdict: PatchVerdict) -> Str {
@@ -152,7 +153,7 @@ fn candidate_table(study: Study, ladder: Ladder, edit plot: Plot) -> Text {
     )
   }
 
-  unicode.format_table(rows, [:right; 6])
+  format_with_recipes(rows, [:right; 6])
 }
 
 fn amount_table(candidates: [Candidate], solvents: [Solvent], batch: Batch) -> Text {
@@ -168,7 +169,20 @@ fn amount_table(candidates: [Candidate], solvents: [Solvent], batch: Batch) -> T
     rows.push(["{index + 1}", instruction])
   }
 
-  unicode.format_table(rows, [:right])
+  format_with_recipes(rows, [:right])
+}
+
+// Formats a table whose rows end in recipes. `format_table` would drop their left-to-right marks,
+// so it's given a placeholder for each.
+fn format_with_recipes(take rows: List<List<Text>>, alignments: [unicode.Align]) -> Text {
+  placeholder = "?"
+  var recipes = List<Text>(), formatted = ""
+  for edit row in rows { recipes.push(replace(edit row[row.size - 1], placeholder)) }
+  for index, line in unicode.format_table(rows, alignments).lines() {
+    formatted.add("{line.trim_suffix(placeholder)}{recipes[index]}\n")
+  }
+
+  formatted
 }
 
 fn share_cells(point: teas.Point) -> List<Text> {
@@ -187,10 +201,16 @@ fn measured_recipe(portions: [Portion], solvents: [Solvent]) -> Text {
     .join(" + ")
 }
 
+// Without the marks, a right-to-left name would be displayed beside another solvent's figure.
 fn as_ingredient(name: Str) -> Text {
-  printed = as_printed(name)
-  if not blends.needs_quotes(printed) { return printed }
-  escaped = printed.replace("\"", "\"\"")
+  written = quoted_if_needed(as_printed(name))
+  if not has_right_to_left(written) { return written }
+  "{left_to_right_mark}{written}{left_to_right_mark}"
+}
+
+fn quoted_if_needed(take name: Text) -> Text {
+  if not blends.needs_quotes(name) { return name }
+  escaped = name.replace("\"", "\"\"")
   "\"{escaped}\""
 }
 
