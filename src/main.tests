@@ -548,6 +548,29 @@ test "two solvents on one line are refused, and neither goes untried" with scena
   })
 }
 
+test "a solvent that's pasted with its total is refused" with scenarios {
+  with_tool(() => {
+    pasted = portrait.utf8_lossy().replace("White spirit    90   4   6", "Heptane 100 0 0 100")
+    expect run_command("--margin 5", input: pasted) == CommandResult {
+      exit_code: 2,
+      stderr: "solvent-ladder: line 5: the last figure looks like a total;"
+        + " give only the three shares\n",
+    }
+  })
+}
+
+test "a name may still end in 100" with scenarios {
+  with_tool(() => {
+    input = portrait.utf8_lossy()
+      .replace("White spirit    90   4   6", "Benzine 100 100 0 0")
+      .replace("Toluene", "Solvesso 100")
+    expect findings("--margin 5 --top 2", input).lines().last_items(2) == [
+      "   1     1      20.98  79.60   6.70  13.70  20% Benzine 100 + 70% Solvesso 100 + 10% Ethanol",
+      "   2     1      20.90  79.20   6.40  14.40  40% Benzine 100 + 40% Solvesso 100 + 20% Ethanol",
+    ]
+  })
+}
+
 test "a name can't send control codes to the terminal" with scenarios {
   with_tool(() => {
     hostile = study.replace("Mild", "Mi\u{1b}[2Jld")
