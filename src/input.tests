@@ -1,4 +1,4 @@
-import ./helpers { Cuts, at, shares, untangled }
+import ./helpers { Coarse, Cuts, at, shares, untangled }
 
 const regions = "[varnish]\n100 0 0\n50 50 0\n50 0 50\n[paint]\n0 100 0\n20 80 0\n0 80 20\n"
 
@@ -191,35 +191,73 @@ fn spelled(name: [Word]) -> Text { name.map(word => word.text).join(" ") }
 type Spelling = short | padded | signed | exponent
 
 fn Spelling.of(self, figures: teas.Shares) -> Text {
-  [figures.dispersion, figures.polar, figures.hydrogen]
-    .map(share => match self {
-      :short => share.text().without_trailing_zeros()
-      :padded => "0{share}0"
-      :signed => "+{share}"
-      :exponent => "{share.units}e-2"
-    })
-    .join(" ")
+  [figures.dispersion, figures.polar, figures.hydrogen].map(share => @of_share(share)).join(" ")
+}
+
+fn Spelling.of_share(self, share: Share) -> Text {
+  match self {
+    :short => share.text().without_trailing_zeros()
+    :padded => "0{share}0"
+    :signed => "+{share}"
+    :exponent => "{share.units}e-2"
+  }
 }
 
 data Entry { name: Name, figures: Cuts, spelling: Spelling }
 type Columns = List<Entry> where 2 <= it.size <= 4
 
+fn Entry.ends_like_total(self) -> Bool {
+  @name.last() == :signed and @figures.shares() == shares(0, 100)
+}
+
+const looks_like_total = "the last figure looks like a total; give only the three shares"
+const has_shares_in_name = "the name has three shares in it; give each solvent its own line"
+
 test "solvents that share a line are never taken for one" (columns: Columns, space: Space) {
   entries = columns.map(each => "{spelled(each.name)} {each.spelling.of(each.figures.shares())}")
   line = entries.join(" ").replace(" ", space.text)
-  expect complaint("{regions}[solvents]\n{line}")
-    == "line 10: the name has three shares in it; give each solvent its own line"
+  is_total = columns[columns.size - 1].ends_like_total()
+  reason = if is_total { looks_like_total } else { has_shares_in_name }
+  expect complaint("{regions}[solvents]\n{line}") == "line 10: {reason}"
 }
 
-test "a solvent is read as written, unless its name has three shares in a row" (entry: Entry) {
+test "a solvent is read as written, unless it seems to have a total or another's shares" (
+  entry: Entry,
+) {
   (name, figures) = (spelled(entry.name), entry.figures.shares())
   text = "{regions}[solvents]\n{name} {entry.spelling.of(figures)}"
   pattern = entry.name.map(word => if word.is_share { "#" } else { "a" }).join("")
-  if pattern.contains("###") {
-    expect complaint(text)
-      == "line 10: the name has three shares in it; give each solvent its own line"
+  if entry.ends_like_total() {
+    expect complaint(text) == "line 10: {looks_like_total}"
+  } else if pattern.contains("###") {
+    expect complaint(text) == "line 10: {has_shares_in_name}"
   } else {
     expect parse(text).solvents == [Solvent { name, shares: figures }]
+  }
+}
+
+test "a line with a total after its shares is never read" (
+  name: Name,
+  figures: Coarse,
+  spellings: [Spelling; 2],
+  space: Space,
+) {
+  total = spellings[1].of_share(100)
+  start = "{regions}[solvents]\n{spelled(name)}"
+  expect parse("{start} {spellings[0].of(figures.shares())} {total}") fails :on_line(10, _)
+
+  // Only at this corner do the last three figures pass for shares.
+  at_corner = "{start} {spellings[0].of(shares(0, 0))} {total}".replace(" ", space.text)
+  expect complaint(at_corner) == "line 10: {looks_like_total}"
+}
+
+test "a name may end in a share, unless that makes the line end in 100 0 0 100" {
+  (last, figures) = (each(0, 99, 100), Coarse { first: each(0, 1, 10), second: each(0, 9, 10) })
+  text = "{regions}[solvents]\nSolvesso {last} {figures.point()}"
+  if text.ends_with(" 100 0 0 100") {
+    expect complaint(text) == "line 10: {looks_like_total}"
+  } else {
+    expect parse(text).solvents == [Solvent { name: "Solvesso {last}", shares: figures.shares() }]
   }
 }
 
