@@ -22,6 +22,7 @@ pub type Problem =
   | not_a_corner
   | bad_share(Text)
   | bad_total(Figure)
+  | ends_in_total
   | shares_in_name
   | repeated_solvent(Text)
   | not_a_recipe
@@ -54,6 +55,7 @@ fn Problem.message(self) -> Text {
     :not_a_corner => "expected three shares: dispersion, polar and hydrogen bonding"
     :bad_share(word) => "\"{word}\" isn't a share from 0 to 100 with at most two decimal places"
     :bad_total(total) => "the shares total {total.text().without_trailing_zeros()}, not 100"
+    :ends_in_total => "the last figure looks like a total; give only the three shares"
     :shares_in_name => "the name has three shares in it; give each solvent its own line"
     :repeated_solvent(name) => "there's already a solvent called \"{name}\""
     :not_a_recipe => "expected a recipe, such as 70% White spirit + 30% Ethanol"
@@ -143,6 +145,7 @@ fn Draft.add_solvent(edit self, words: [Str]) {
   [_, .., dispersion, polar, hydrogen] = words else fail Problem.not_a_solvent
   shares = read_shares(dispersion, polar, hydrogen)
   name_words = words[..words.size - 3]
+  if ends_in_total(words) { fail Problem.ends_in_total }
   if has_three_shares(name_words) { fail Problem.shares_in_name }
   name = name_words.join(" ")
   key = key_of(name)
@@ -150,6 +153,11 @@ fn Draft.add_solvent(edit self, words: [Str]) {
   if @positions.has(key) { fail Problem.repeated_solvent(name) }
   @positions[key] = @solvents.size
   @solvents.push(Solvent { name, shares })
+}
+
+// After any other shares, a total leaves three last figures that don't add up to 100.
+fn ends_in_total(words: [Str]) -> Bool {
+  words.last_items(4).filter_map(word => as_share(word)) == [100, 0, 0, 100]
 }
 
 // Three in a row are most likely another solvent's, from a table that was printed in columns.

@@ -222,8 +222,9 @@ test "solvents that share a line are never taken for one" (columns: Columns, spa
 }
 
 test "a solvent is read as written, unless it seems to have a total or another's shares" (
-  entry: Entry,
+  drawn: Entry,
 ) {
+  entry = Entry { ..drawn, figures: each(drawn.figures, Cuts { first: 0, second: 100 }) }
   (name, figures) = (spelled(entry.name), entry.figures.shares())
   text = "{regions}[solvents]\n{name} {entry.spelling.of(figures)}"
   pattern = entry.name.map(word => if word.is_share { "#" } else { "a" }).join("")
