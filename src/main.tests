@@ -559,6 +559,26 @@ test "a solvent that's pasted with its total is refused" with scenarios {
   })
 }
 
+test "an invisible character hides neither a second solvent nor a total" with scenarios {
+  unseen = each("\u{200e}", "\u{200b}")
+  with_tool(() => {
+    joined = portrait.utf8_lossy().replace("6\nToluene", "6{unseen}    Toluene")
+    expect run_command("--margin 20.5", input: joined) == CommandResult {
+      exit_code: 2,
+      stderr: "solvent-ladder: line 5: the name has three shares in it;"
+        + " give each solvent its own line\n",
+    }
+
+    with_total = portrait.utf8_lossy()
+      .replace("Toluene         80   7  13", "Isooctane {unseen}100.0 0.0 0.0 100.00")
+    expect run_command("--margin 5", input: with_total) == CommandResult {
+      exit_code: 2,
+      stderr: "solvent-ladder: line 6: the last figure looks like a total;"
+        + " give only the three shares\n",
+    }
+  })
+}
+
 test "a name may still end in 100" with scenarios {
   with_tool(() => {
     input = portrait.utf8_lossy()
