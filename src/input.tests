@@ -150,6 +150,10 @@ table Unseen    | text: Str {
   left_to_right | "\u{200e}"
   word_joiner   | "\u{2060}"
   byte_order    | "\u{feff}"
+  embedding     | "\u{202a}"
+  isolate       | "\u{2068}"
+  bell          | "\u{7}"
+  high_control  | "\u{9b}"
 }
 
 test "any kind of space parts words, and may pad a line" (space: Space) {
@@ -259,6 +263,40 @@ test "a name may end in a share, unless that makes the line end in 100 0 0 100" 
     expect complaint(text) == "line 10: {looks_like_total}"
   } else {
     expect parse(text).solvents == [Solvent { name: "Solvesso {last}", shares: figures.shares() }]
+  }
+}
+
+data Insertion { place: u8, unseen: Unseen }
+
+fn with_insertions(text: Str, insertions: [Insertion]) -> Text {
+  var pieces = text.char_list().map(char => "{char}")
+  for insertion in insertions {
+    pieces.insert(Int(insertion.place) % (pieces.size + 1), insertion.unseen.text)
+  }
+
+  pieces.join("")
+}
+
+// There's already a solvent, so that the line may be a repeat.
+fn with_solvent(line: Str) -> Text { "{regions}[solvents]\nether 50 25 25\n{line}" }
+
+test "an invisible character never gets a solvent's line accepted, or changes its shares" (
+  words: List<Word>,
+  insertions: List<Insertion>,
+) {
+  // The spaces are doubled so that an invisible character can stand alone.
+  name = "{spelled(words.first_items(5))} ".replace(" ", "  ")
+  figures = each("80 7 13", "0 0 100", "80 7 12", "40 20")
+  plain = with_solvent("{name} {figures}")
+  anywhere = with_solvent(with_insertions("{name} {figures}", insertions))
+  if complaint(anywhere) == "accepted" {
+    expect parse(anywhere).solvents[1].shares == parse(plain).solvents[1].shares
+  }
+
+  // Before good shares, they make no difference, except to how a repeated name is quoted.
+  if figures is "80 7 13" | "0 0 100" {
+    in_name = with_solvent("{with_insertions(name, insertions)} {figures}")
+    expect complaint(in_name).cut('"').0 == complaint(plain).cut('"').0
   }
 }
 
