@@ -144,10 +144,14 @@ fn Draft.open_section(edit self, heading: Str) {
 fn Draft.add_solvent(edit self, words: [Str]) {
   [_, .., dispersion, polar, hydrogen] = words else fail Problem.not_a_solvent
   shares = read_shares(dispersion, polar, hydrogen)
-  name_words = words[..words.size - 3]
-  if ends_in_total(words) { fail Problem.ends_in_total }
+  name = words[..words.size - 3].join(" ")
+
+  // The name is judged as it looks, so that an invisible character can't hide a figure in it.
+  visible = as_it_looks(name)
+  name_words = visible.words().list()
+  if ends_in_total(name_words + [dispersion, polar, hydrogen]) { fail Problem.ends_in_total }
   if has_three_shares(name_words) { fail Problem.shares_in_name }
-  name = name_words.join(" ")
+
   key = key_of(name)
   if key.is_empty() { fail Problem.not_a_solvent }
   if @positions.has(key) { fail Problem.repeated_solvent(name) }
