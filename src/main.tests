@@ -648,6 +648,21 @@ test "a right-to-left name is between left-to-right marks, outside any quotes" w
   })
 }
 
+test "case is ignored in a Turkish name, which prints as I spelled it" with scenarios {
+  with_tool(() => {
+    input = portrait_with("100% izopropanol").replace("Isopropanol", "İzopropanol")
+    report = report_of("--margin 5 --top 2", input)
+    expect report.lines().has("   a       2.53  41.00  18.00  41.00  in margin  100% İzopropanol")
+    expect report.ends_with("70% White spirit + 10% Toluene + 20% İzopropanol\n")
+
+    repeated = input.replace("\nEthanol", "\nizopropanol 41 18 41\nEthanol")
+    expect run_command("--margin 5", input: repeated) == CommandResult {
+      exit_code: 2,
+      stderr: "solvent-ladder: line 9: there's already a solvent called \"izopropanol\"\n",
+    }
+  })
+}
+
 test "bad input exits with 2, and prints no report" with scenarios {
   with_tool(() => {
     expect run_command("x --margin 5")
