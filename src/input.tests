@@ -345,6 +345,46 @@ test "a patch's names match whatever their case, spacing and invisible character
   expect patches_in(line.replace(" ", space.text).replace("~", unseen.text)) == [[30, 0, 0, 70]]
 }
 
+// Ways to write a letter. Two are the same letter just if they have the same number.
+table Letter      | text: Str        | number: Int {
+  small_i         | "i"              | 0
+  capital_i       | "I"              | 0
+  dotless_i       | "\u{131}"        | 0
+  dotted_i        | "\u{130}"        | 0
+  capital_and_dot | "I\u{307}"       | 0
+  small_and_dot   | "i\u{307}"       | 0
+  circumflex_i    | "\u{ce}"         | 1
+  on_dotless_i    | "\u{131}\u{302}" | 1
+  on_dotted_i     | "\u{130}\u{302}" | 1
+  ogonek_i        | "\u{12f}"        | 2
+  under_dotted_i  | "\u{130}\u{328}" | 2
+  small_z         | "z"              | 3
+  dotted_z        | "\u{17c}"        | 4
+  z_and_dot       | "Z\u{307}"       | 4
+  capital_sigma   | "\u{3a3}"        | 5
+  final_sigma     | "\u{3c2}"        | 5
+}
+
+test "names match just when they have the same letters, as repeats and in patches" (
+  around: [Letter; 2],
+) {
+  for letter in Letter.all {
+    for other in Letter.all {
+      first = "{around[0].text}{letter.text}{around[1].text}"
+      second = "{around[0].text}{other.text}{around[1].text}"
+      start = "{regions}[solvents]\n{first} 90 4 6\n"
+      (as_solvent, as_patch) = ("{start}{second} 80 7 13", "{start}[patches]\n100% {second}")
+      if letter.number == other.number {
+        expect parse(as_solvent) fails :on_line(11, :repeated_solvent(_))
+        expect parse(as_patch).solvents[0].name == first
+      } else {
+        expect parse(as_solvent).solvents[1].name == second
+        expect parse(as_patch) fails :on_line(12, :unknown_solvent(_))
+      }
+    }
+  }
+}
+
 test "a patch that isn't a recipe is refused" {
   line = each(
     "Toluene",
