@@ -31,7 +31,7 @@ None.
 - A right-to-left letter, which earns a name its left-to-right marks, is any printed character in Unicode's bidirectional class R or AL. So the Hebrew geresh and the Arabic question mark count, since they would break rule 15, and Arabic digits don't.
 - Shares in the tables are rounded to the nearest hundredth, so a row may not total 100. Decisions use the exact values.
 - A name is what stands before a line's last three words. It's refused if it has three words in a row that would each be accepted as a share, whatever they total. Words such as `6,` and `6%` aren't shares, so they don't count. The name is judged without its invisible characters, but a line's own share is refused if it has one. A mistake in the line's own shares is reported first, then a last figure that looks like a total, and then the name.
-- Two solvents can't have the same name, ignoring case, spacing between words and invisible characters. A section can't appear twice, and an option can't be given twice.
+- Two solvents can't have the same name, ignoring case, spacing between words and invisible characters. Accents count, except for a dot above an i. A section can't appear twice, and an option can't be given twice.
 - A character is invisible if Unicode says that it's ignorable by default, or if it's a control character that isn't a space or a line ending. The report leaves a name's control characters and direction marks out, and keeps its other invisible characters, such as joiners.
 - The private-use characters U+10FE80 to U+10FEFF print as `�`, and count as that when names are matched.
 - Any of Unicode's spaces, such as a no-break space, separates words and figures.

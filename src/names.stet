@@ -4,7 +4,21 @@ import unicode
 
 // A recipe has only the printed name to say which solvent it means, so what doesn't show there
 // doesn't count.
-pub fn key_of(name: Str) -> Text { unicode.name_key(as_printed(as_it_looks(name))) }
+pub fn key_of(name: Str) -> Text {
+  with_plain_i(unicode.name_key(as_printed(as_it_looks(name))))
+}
+
+// Turkish pairs İ with i, and I with ı, so all four count as one letter. In a key, İ is already an
+// i and a combining dot, though another accent may come between them.
+fn with_plain_i(key: Str) -> Text {
+  var plain = "", is_on_i = false
+  for char in unicode.nfd(key).replace("ı", "i").chars {
+    if unicode.category(char) is not :nonspacing_mark { is_on_i = char == 'i' }
+    if not (is_on_i and char == '\u{307}') { plain.push_char(char) }
+  }
+
+  plain
+}
 
 pub fn as_it_looks(text: Str) -> Text {
   var visible = ""
