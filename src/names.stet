@@ -10,7 +10,8 @@ pub fn key_of(name: Str) -> Text {
 
 // Turkish pairs İ with i, and I with ı, so all four count as one letter. In a key, İ is already an
 // i and a combining dot, though another accent may come between them.
-fn with_plain_i(key: Str) -> Text {
+fn with_plain_i(take key: Text) -> Text {
+  if key.is_ascii() { return key }
   var plain = "", is_on_i = false
   for char in unicode.nfd(key).replace("ı", "i").chars {
     if unicode.category(char) is not :nonspacing_mark { is_on_i = char == 'i' }
