@@ -50,6 +50,13 @@ Name a file, or send it to standard input. It needs three sections, in any order
 
 A line's three shares have up to two decimal places, and total exactly 100. Each solvent needs its own line, so a name may not have three words in a row that could each be a share, whatever they total. "Shellsol D 40" and "Petroleum ether 40 60" are fine. A region is three or more corners, in order around its outline. It may be concave, but may not cross or touch itself. A `#` begins a comment, which runs to the end of its line.
 
+A solvent's line that ends in the shares `100 0 0 100`, however they're spelled, is refused, since the last looks like a total. On any other line, the last three words are the shares, even if another figure stands before them. So `Solvesso 100 80 7 13` is "Solvesso 100" at 80 7 13. An invisible character doesn't get a line past any of these rules.
+
+## Names
+Names match whatever their case, spacing and invisible characters, both in a patch and when a repeated solvent is refused. `I`, `İ`, `i` and `ı` count as one letter, whatever the language. A name prints as you spelled it, less any control characters and direction marks.
+
+In the list, the patches' table and the amounts, a name that has a right-to-left letter gets an invisible left-to-right mark (U+200E) on each side, so that each figure is displayed beside its own solvent. You can paste a recipe back with its marks.
+
 ## Patches
 An optional `[patches]` section, which may come anywhere, has the recipe of each patch that you've made. Write it as the list prints one, with any quotes:
 
@@ -107,9 +114,10 @@ The rest:
 - Placing a blend and judging it can't overflow.
 
 ## What's only tested
-- Reading the input and options, with any mix of line endings and spaces, and refusing a repeated name or two solvents on one line. Dropping repeated corners, and which two edges a tangled outline's message names, are compared with a separate model, on every short list of corners on a small grid.
+- Reading the input and options, with any mix of line endings and spaces, and refusing a repeated name, a pasted total or two solvents on one line, with invisible characters or without. Dropping repeated corners, and which two edges a tangled outline's message names, are compared with a separate model, on every short list of corners on a small grid.
 - The printed list, and the message that nothing qualifies, with its suggestion. Tests run the command on generated studies, read each row back, and check it against its own printed recipe with a separate floating-point model. Recipes are also read back with names that resemble recipes.
-- Reading patches, and refusing bad ones. Printed recipes are read back as patches, with names that resemble recipes.
+- Reading patches, and refusing bad ones. Printed recipes are read back as patches, with names that resemble recipes, and with each invisible character.
+- How names match and print. That figures stay beside right-to-left names is checked against a short model of Unicode's rules for display, and not on a screen.
 - The table of patches, whose verdicts and clearances are read back and checked with the same model, and the message that nothing is new.
 - The table of amounts, and the batch that it suggests. Tests work each row out again from the list's printed percentages, and check that the rest of the report is as it is without `--batch`.
 - The heading, and that "--top shows more" appears just when it would, against a plain search.
