@@ -10,7 +10,7 @@ None.
 4. The mixtures with the most clearance come first, and a clearance is never overstated.
 5. I'm told that nothing qualifies only when no blend that was tried does, and my margin is never changed.
 6. Figures or outlines that make no sense are refused, and never guessed at.
-7. A line with two solvents' names and shares is never taken for one solvent.
+7. A line with two solvents' names and shares is refused, provided that the first one's figures are three plain shares. A word such as `6,` or `6%` isn't one.
 8. The corners in the report are exactly those that the mixtures were judged against.
 9. With a spacing, every listed mixture is farther than it from every other, and from every patch.
 10. A blend that qualifies is left out only if it's within the spacing of a patch or of a listed mixture that ranks above it, or the list is full of mixtures that rank above it.
@@ -22,32 +22,34 @@ None.
 16. An invisible character never gets a solvent's line accepted that would be refused without it.
 
 ## Other rules
-- The margin and clearances are measured on a triangle whose sides are 100 long, so moving one share from one attraction to another is a distance of 1.
-- A mixture at exactly the margin is within it, so it isn't listed.
-- An outline is inside its region. So a mixture on the varnish's outline may be listed, and one on the paint's never is, even with a margin of 0.
-- Shares that total 99 or 101 are refused, and never rescaled. Spellings such as `+90` and `9e1` are accepted, and read exactly.
-- Ties in clearance go to the blend with fewer solvents, then to the solvents that come first in the input, then to the one with less of its first solvent, and then of its second.
-- A recipe names its solvents in the input's order. Neat solvents count as blends. A name that has a `+` or a `"` is put in quotes, with its own quotes doubled.
-- A right-to-left letter, which earns a name its left-to-right marks, is any printed character in Unicode's bidirectional class R or AL. So the Hebrew geresh and the Arabic question mark count, since they would break rule 15, and Arabic digits don't.
-- Shares in the tables are rounded to the nearest hundredth, so a row may not total 100. Decisions use the exact values.
-- A name is what stands before a line's last three words. It's refused if it has three words in a row that would each be accepted as a share, whatever they total. Words such as `6,` and `6%` aren't shares, so they don't count. The name is judged without its invisible characters, but a line's own share is refused if it has one. A mistake in the line's own shares is reported first, then a last figure that looks like a total, and then the name.
-- Two solvents can't have the same name, ignoring case, spacing between words and invisible characters. Accents count, except for a dot above an i. A section can't appear twice, and an option can't be given twice.
-- A character is invisible if Unicode says that it's ignorable by default, or if it's a control character that isn't a space or a line ending. The report leaves a name's control characters and direction marks out, and keeps its other invisible characters, such as joiners.
-- The private-use characters U+10FE80 to U+10FEFF print as `�`, and count as that when names are matched.
-- Any of Unicode's spaces, such as a no-break space, separates words and figures.
+Reading the input:
+- A section can't appear twice, and an option can't be given twice.
 - A line ends at LF, CR LF, a lone CR, a vertical tab, a form feed, or Unicode's NEL, line separator or paragraph separator. They may be mixed, and each counts toward a message's line number.
-- A corner that repeats the one before it, or a last corner that repeats the first, is ignored.
-- Every report, with candidates or without, repeats both outlines after the solvents' table, with an empty line before and after the pair. The varnish comes first, and each is one line, however long. The corners are in the input's order, and ignored repeats are neither shown nor counted. Their figures are exact and plain, with no trailing zeros. From 1,000 on, their count has a comma, like the report's other counts.
-- Directly under "No mixture qualifies" or "No new mixture" comes "Finer steps may find one: try --step 1.", just when that would try more blends: the step is above 1, `--ingredients` is above 1, and there are at least two solvents. The program doesn't try those steps itself.
-- The spacing is written and measured like the margin, and exactly the spacing counts as within it. So a spacing of 0 leaves out a blend that's at the very place of a patch or a listed mixture. A blend that's left out keeps no other out.
-- With a patch and no `--spacing`, the spacing is 0. An empty `[patches]` section changes nothing. The four counts ignore spacing and patches.
-- With a spacing, the heading says "more than N apart". Its brackets are left out if all that qualify are listed, and have "; --top shows more" just when a larger `--top` would list more. If some qualify and none is listed, "No new mixture: all that qualify are within N of a patch." replaces the list.
-- A patch may have any number of solvents, in any order, whatever `--step` and `--ingredients` are, and two patches may be the same. Its names match as repeated solvents' do. Its percentages are whole, from 1 to 100, and total 100. An unknown solvent, or one that's named twice, is refused.
-- A patch is written as the list prints a recipe, or it's refused: each percentage is digits with `%` attached and then a space, each `+` has a space on both sides, and a name is in quotes just if it has a `+` or a `"`. Any run of spaces counts as one, and invisible characters are ignored.
-- Patches may come before their solvents, so an unknown solvent is reported only when no line has another mistake.
+- Any of Unicode's spaces, such as a no-break space, separates words and figures.
+- A share may be spelled as `+90` or `9e1`, and is read exactly. One that has an invisible character in it is refused.
+- On a solvent's line, a mistake in its own shares is reported first, then a last figure that looks like a total, and then the name. A patch's unknown solvent is reported only when no line has another mistake.
+- A corner that repeats the one before it, or a last corner that repeats the first, is ignored, and the report neither shows nor counts it.
+
+Names and recipes:
+- A character is invisible if Unicode says that it's ignorable by default, or if it's a control character that isn't a space or a line ending.
+- Accents count when names are matched, except for a dot above an i.
+- The private-use characters U+10FE80 to U+10FEFF print as `�`, and count as that when names are matched.
+- A right-to-left letter, which earns a name its left-to-right marks, is any printed character in Unicode's bidirectional class R or AL. So the Hebrew geresh and the Arabic question mark count, since they would break rule 15, and Arabic digits don't.
+- In a recipe, each percentage is digits with `%` attached and then a space, each `+` has a space on both sides, and a name is in quotes, with its own quotes doubled, just if it has a `+` or a `"`. The report gives the solvents in the input's order.
+- A patch is refused if it isn't written that way, has 0% of a solvent or names one twice. Any run of spaces counts as one, and invisible characters are ignored. Two patches may be the same.
+
+The list:
+- Neat solvents count as blends.
+- Ties in clearance go to the blend with fewer solvents, then to the solvents that come first in the input, then to the one with less of its first solvent, and then of its second.
+- The spacing is written and measured like the margin, and exactly the spacing counts as within it. So a spacing of 0 leaves out a blend that's at the very place of a patch or a listed mixture.
+
+The report:
+- Shares in the tables are rounded, so a row may not total 100. Decisions use the exact values.
+- Every report repeats both outlines after the solvents' table, with an empty line before and after the pair. The varnish comes first, and each is one line, however long. The corners are in the input's order, and their figures are exact and plain, with no trailing zeros.
+- From 1,000 on, a count has a comma.
 - If there are patches, their table comes between the outlines and "Tried", in the input's order, even when nothing qualifies. Its figures and recipes are printed as in the list.
-- A patch's verdict is the first that applies of `in paint`, `in margin`, `outside varnish` and `qualifies`, and one in the paint has `-` for its clearance. Every patch keeps its neighbors off the list, whatever its verdict.
-- `--batch` is a whole number of millilitres from 1 to 500, and never changes the list. If any mixture is listed, the report then ends with an empty line and a table of amounts, with a row for each. Ranks and names are as in the list, and amounts have one decimal place. Patches get no amounts.
-- Amounts are never rounded. If one of a mixture's isn't a whole number of tenths, its row has none, and says "Can't be measured exactly: try --batch N." N is the next larger batch at which every listed mixture can be. The other rows keep their amounts, and the exit code is 0.
+- With a spacing, the heading says "more than N apart". Its brackets are left out if all that qualify are listed, and have "; --top shows more" just when a larger `--top` would list more. If some qualify and none is listed, "No new mixture: all that qualify are within N of a patch." replaces the list.
+- Directly under "No mixture qualifies" or "No new mixture" comes "Finer steps may find one: try --step 1.", just when that would try more blends: the step is above 1, `--ingredients` is above 1, and there are at least two solvents. The program doesn't try those steps itself.
+- An empty line comes before the amounts, whose ranks and names are as in the list.
 - On the plot, ranks 1 to 9 are digits and later ones are `*`. The first 25 solvents are capital letters and the first 25 patches are small ones, both skipping X, and later ones are `@`. A cell shows its best candidate, else its first patch, else its first solvent, and every Mark column gives what the cell shows.
-- A cell is shaded as part of a region if the outline passes through it, and as margin if any of it is within the margin. So regions and the margin look a little larger than they are, and a candidate's mark may sit among the margin's cells. The list doesn't depend on the plot.
+- A cell is shaded as part of a region if the outline passes through it, and as margin if any of it is within the margin. So regions and the margin look a little larger than they are, and a candidate's mark may sit among the margin's cells.
