@@ -24,9 +24,9 @@ const study = """
   10 0 90
   """
 
-const portrait: [u8] = embed "../examples/portrait.txt"
+const portrait: Str = embed "../examples/portrait.txt"
 
-fn portrait_with(patches: Str) -> Text { "{portrait.utf8_lossy()}[patches]\n{patches}" }
+fn portrait_with(patches: Str) -> Text { "{portrait}[patches]\n{patches}" }
 
 fn with_tool(scene: fn()) {
   scenarios.run(main, autostart: false, files: [("in", study)], scene)
@@ -36,6 +36,11 @@ fn report_of(arguments: Str, input: Str) -> Text {
   result = run_command(arguments, input: input)
   expect result.exit_code == 0 and result.stderr == ""
   result.stdout
+}
+
+// Bad input exits with 2, and gets this message and no report.
+fn refusal(message: Str) -> CommandResult {
+  CommandResult { exit_code: 2, stderr: "solvent-ladder: {message}\n" }
 }
 
 // The report, from its summary on.
@@ -81,10 +86,9 @@ test "when nothing qualifies, it says so and keeps the margin" with scenarios {
 
 test "the finer steps that it suggests can find a mixture at the same margin" with scenarios {
   with_tool(() => {
-    input = portrait.utf8_lossy()
-    expect findings("--margin 20.8", input)
+    expect findings("--margin 20.8", portrait)
       .ends_with("a safety margin of 20.8.\nFiner steps may find one: try --step 1.")
-    expect findings("--margin 20.8 --step 1", input).contains("(10 of 18; --top shows more):")
+    expect findings("--margin 20.8 --step 1", portrait).contains("(10 of 18; --top shows more):")
   })
 }
 
@@ -161,9 +165,10 @@ test "the outlines are repeated as they were used, with candidates or without" w
 test "a file that has lost its last line shows a corner fewer" with scenarios {
   with_tool(() => {
     kept = "(58 27 15) (44 46 10) (26 50 24) (20 30 50) (32 20 48)"
-    whole = portrait.utf8_lossy()
-    expect report_of("--margin 5", whole).lines().has("Paint outline, 6 corners: {kept} (48 22 30)")
-    expect report_of("--margin 5", whole.trim_suffix("48  22  30\n"))
+    expect report_of("--margin 5", portrait)
+      .lines()
+      .has("Paint outline, 6 corners: {kept} (48 22 30)")
+    expect report_of("--margin 5", portrait.trim_suffix("48  22  30\n"))
       .lines()
       .has("Paint outline, 5 corners: {kept}")
   })
@@ -188,7 +193,7 @@ test "a list that was cut short says so" with scenarios {
 
 test "a spacing spreads the list out, and leaves the counts alone" with scenarios {
   with_tool(() => {
-    expect findings("--margin 5 --top 3 --spacing 5", portrait.utf8_lossy()) == """
+    expect findings("--margin 5 --top 3 --spacing 5", portrait) == """
       Tried 861 blends of up to 3 solvents, in steps of 10%:
         145  outside the varnish region
         160  in the varnish region, but also in the paint region
@@ -328,8 +333,7 @@ test "with a patch and no --spacing, the spacing is 0" with scenarios {
 
 test "an empty section of patches changes nothing" with scenarios {
   with_tool(() => {
-    expect report_of("--margin 5", portrait_with(""))
-      == report_of("--margin 5", portrait.utf8_lossy())
+    expect report_of("--margin 5", portrait_with("")) == report_of("--margin 5", portrait)
   })
 }
 
@@ -350,7 +354,7 @@ test "when patches cover all that qualify, it doesn't say that none does" with s
 }
 
 // What --batch adds to the end of the report. It has to leave the rest as it is.
-fn added_by_batch(batch: Batch, arguments: Str, input: Str = portrait.utf8_lossy()) -> Text {
+fn added_by_batch(batch: Batch, arguments: Str, input: Str = portrait) -> Text {
   report = report_of("{arguments} --batch {batch}", input)
   report.strip_prefix(report_of(arguments, input)) else panic("--batch changed the report")
 }
@@ -442,8 +446,7 @@ test "a neat solvent is the whole batch" with scenarios {
 
 test "names are quoted beside their amounts as they are in the list" with scenarios {
   with_tool(() => {
-    input =
-      portrait.utf8_lossy().replace("White spirit", "Shellsol T + A").replace("Ethanol", `IMS "99"`)
+    input = portrait.replace("White spirit", "Shellsol T + A").replace("Ethanol", `IMS "99"`)
     expect added_by_batch(500, "--margin 5 --ingredients 2 --top 3", input).lines() == [
       "",
       "To mix 500 ml of each:",
@@ -539,49 +542,37 @@ test "a comment that ends in a lone CR doesn't take a corner from the paint" wit
 
 test "two solvents on one line are refused, and neither goes untried" with scenarios {
   with_tool(() => {
-    two_columns = portrait.utf8_lossy().replace("6\nToluene", "6    Toluene")
-    expect run_command("--margin 20.5", input: two_columns) == CommandResult {
-      exit_code: 2,
-      stderr: "solvent-ladder: line 5: the name has three shares in it;"
-        + " give each solvent its own line\n",
-    }
+    two_columns = portrait.replace("6\nToluene", "6    Toluene")
+    expect run_command("--margin 20.5", input: two_columns)
+      == refusal("line 5: the name has three shares in it; give each solvent its own line")
   })
 }
 
 test "a solvent that's pasted with its total is refused" with scenarios {
   with_tool(() => {
-    pasted = portrait.utf8_lossy().replace("White spirit    90   4   6", "Heptane 100 0 0 100")
-    expect run_command("--margin 5", input: pasted) == CommandResult {
-      exit_code: 2,
-      stderr: "solvent-ladder: line 5: the last figure looks like a total;"
-        + " give only the three shares\n",
-    }
+    pasted = portrait.replace("White spirit    90   4   6", "Heptane 100 0 0 100")
+    expect run_command("--margin 5", input: pasted)
+      == refusal("line 5: the last figure looks like a total; give only the three shares")
   })
 }
 
 test "an invisible character hides neither a second solvent nor a total" with scenarios {
   unseen = each("\u{200e}", "\u{200b}")
   with_tool(() => {
-    joined = portrait.utf8_lossy().replace("6\nToluene", "6{unseen}    Toluene")
-    expect run_command("--margin 20.5", input: joined) == CommandResult {
-      exit_code: 2,
-      stderr: "solvent-ladder: line 5: the name has three shares in it;"
-        + " give each solvent its own line\n",
-    }
+    joined = portrait.replace("6\nToluene", "6{unseen}    Toluene")
+    expect run_command("--margin 20.5", input: joined)
+      == refusal("line 5: the name has three shares in it; give each solvent its own line")
 
-    with_total = portrait.utf8_lossy()
-      .replace("Toluene         80   7  13", "Isooctane {unseen}100.0 0.0 0.0 100.00")
-    expect run_command("--margin 5", input: with_total) == CommandResult {
-      exit_code: 2,
-      stderr: "solvent-ladder: line 6: the last figure looks like a total;"
-        + " give only the three shares\n",
-    }
+    with_total =
+      portrait.replace("Toluene         80   7  13", "Isooctane {unseen}100.0 0.0 0.0 100.00")
+    expect run_command("--margin 5", input: with_total)
+      == refusal("line 6: the last figure looks like a total; give only the three shares")
   })
 }
 
 test "a name may still end in 100" with scenarios {
   with_tool(() => {
-    input = portrait.utf8_lossy()
+    input = portrait
       .replace("White spirit    90   4   6", "Benzine 100 100 0 0")
       .replace("Toluene", "Solvesso 100")
     expect findings("--margin 5 --top 2", input).lines().last_items(2) == [
@@ -656,21 +647,16 @@ test "case is ignored in a Turkish name, which prints as I spelled it" with scen
     expect report.ends_with("70% White spirit + 10% Toluene + 20% İzopropanol\n")
 
     repeated = input.replace("\nEthanol", "\nizopropanol 41 18 41\nEthanol")
-    expect run_command("--margin 5", input: repeated) == CommandResult {
-      exit_code: 2,
-      stderr: "solvent-ladder: line 9: there's already a solvent called \"izopropanol\"\n",
-    }
+    expect run_command("--margin 5", input: repeated)
+      == refusal("line 9: there's already a solvent called \"izopropanol\"")
   })
 }
 
 test "bad input exits with 2, and prints no report" with scenarios {
   with_tool(() => {
-    expect run_command("x --margin 5")
-      == CommandResult { exit_code: 2, stderr: "solvent-ladder: \"x\": no such file or folder\n" }
-    expect run_command("--margin 5", input: study.replace("48", "47")) == CommandResult {
-      exit_code: 2,
-      stderr: "solvent-ladder: line 3: the shares total 99, not 100\n",
-    }
+    expect run_command("x --margin 5") == refusal("\"x\": no such file or folder")
+    expect run_command("--margin 5", input: study.replace("48", "47"))
+      == refusal("line 3: the shares total 99, not 100")
   })
 }
 
@@ -681,7 +667,7 @@ test "a bad patch exits with 2, and gives its line" with scenarios {
   )
   with_tool(() => {
     expect run_command("--margin 5", input: portrait_with("100% Toluene\n{patch}"))
-      == CommandResult { exit_code: 2, stderr: "solvent-ladder: line 29: {message}\n" }
+      == refusal("line 29: {message}")
   })
 }
 
@@ -940,8 +926,8 @@ fn row_by_hand(line: Str, batch: Int) -> Text? {
 }
 
 fn check_amounts(arguments: Str, batch: Batch) {
-  (_, some(list)) = findings(arguments, portrait.utf8_lossy()).cut_text("By volume\n")
-    else panic("the example has candidates")
+  (_, some(list)) =
+    findings(arguments, portrait).cut_text("By volume\n") else panic("the example has candidates")
   listed = list.lines()
   var suggested = batch + 1
   while listed.any(line => row_by_hand(line, suggested) is none) { suggested += 1 }
