@@ -4,50 +4,13 @@ import ./helpers {
   Cuts, SmallLimit, all_recipes, at, average, is_enclosed, measure_between, measure_to_outline,
   untangled,
 }
+import ./command { findings, portrait, portrait_with, refusal, report_of, two_solvents }
 import ./blends { Solvent }
 import ./teas { Point }
 
-// Every blend has a polar share of 20, and its clearance is 40 less its hydrogen share.
-const study = """
-  [solvents]
-  Mild 80 20 0
-  Harsh 32 20 48
-  [varnish]
-  80 10 10
-  60 30 10
-  20 30 50
-  40 10 50
-  [paint]
-  50 0 50
-  30 40 30
-  0 40 60
-  10 0 90
-  """
-
-const portrait: Str = embed "../examples/portrait.txt"
-
-fn portrait_with(patches: Str) -> Text { "{portrait}[patches]\n{patches}" }
-
-fn with_tool(scene: fn()) {
-  scenarios.run(main, autostart: false, files: [("in", study)], scene)
-}
-
-fn report_of(arguments: Str, input: Str) -> Text {
-  result = run_command(arguments, input: input)
-  expect result.exit_code == 0 and result.stderr == ""
-  result.stdout
-}
-
-// Bad input exits with 2, and gets this message and no report.
-fn refusal(message: Str) -> CommandResult {
-  CommandResult { exit_code: 2, stderr: "solvent-ladder: {message}\n" }
-}
-
-// The report, from its summary on.
-fn findings(arguments: Str, input: Str = "") -> Text {
-  report = report_of(arguments, input)
-  (_, some(rest)) = report.cut_text("Tried ") else panic("every report has a summary")
-  "Tried {rest.trim_end()}"
+// In the scene, the file `in` holds `two_solvents`.
+pub fn with_tool(scene: fn()) {
+  scenarios.run(main, autostart: false, files: [("in", two_solvents)], scene)
 }
 
 test "candidates are listed with the most clearance first" with scenarios {
@@ -97,7 +60,7 @@ test "finer steps are suggested just when they would try more blends" with scena
   options = "--margin 30 --ingredients {each(1, 2, 3)}"
   step = each(1, 2, 10, 100)
   with_tool(() => {
-    input = study.replace("Harsh 32 20 48\n", shelf)
+    input = two_solvents.replace("Harsh 32 20 48\n", shelf)
     report = findings("{options} --step {step}", input)
     finest = findings("{options} --step 1", input)
     ending = if blends_tried(finest) > blends_tried(report) {
@@ -176,7 +139,7 @@ test "a file that has lost its last line shows a corner fewer" with scenarios {
 
 test "the defaults are those in README.md" with scenarios {
   with_tool(() => {
-    longer = study.replace("[varnish]", "Other 60 25 15\n[varnish]")
+    longer = two_solvents.replace("[varnish]", "Other 60 25 15\n[varnish]")
     expect findings("--margin 5", longer)
       == findings("--margin 5 --step 10 --ingredients 3 --top 10", longer)
     expect findings("--margin 5", longer).contains("(10 of ")
@@ -490,7 +453,7 @@ test "amounts aren't rounded, since that could put a mixture in the margin" with
 test "a recipe of three is in the input's order, and its figures are rounded" with scenarios {
   with_tool(() => {
     shelf = "Zinc 100 0 0\nAlum 19.99 80.01 0\nMica oil 21.07 0 78.93"
-    three = study.replace("Mild 80 20 0\nHarsh 32 20 48", shelf)
+    three = two_solvents.replace("Mild 80 20 0\nHarsh 32 20 48", shelf)
     expect findings("--margin 5 --step 25", three)
       .ends_with("20.26  60.27  20.00  19.73  50% Zinc + 25% Alum + 25% Mica oil")
   })
@@ -498,7 +461,7 @@ test "a recipe of three is in the input's order, and its figures are rounded" wi
 
 test "a ready-made mixture's name isn't taken for two ingredients" with scenarios {
   with_tool(() => {
-    premixed = study.replace("Harsh", "Ethanol + 10% Water")
+    premixed = two_solvents.replace("Harsh", "Ethanol + 10% Water")
     expect findings("--margin 5 --step 25", premixed)
       .ends_with("50% Mild + 50% \"Ethanol + 10% Water\"")
   })
@@ -506,7 +469,7 @@ test "a ready-made mixture's name isn't taken for two ingredients" with scenario
 
 test "the plot has the candidates' marks, and a solvent under one takes its mark" with scenarios {
   with_tool(() => {
-    with_neat = study.replace("Mild 80 20 0", "Mild 70 20 10")
+    with_neat = two_solvents.replace("Mild 80 20 0", "Mild 70 20 10")
     output = run_command("--margin 5 --step 25", input: with_neat).stdout
     row = output.lines().first_where(line => line.contains("80 /")) else panic("it has a label")
     expect row.find_bytes("B") == 34 and row.find_bytes("2") == 54 and row.find_bytes("1") == 61
@@ -527,14 +490,14 @@ test "the plot shades the margin that was given" with scenarios {
 
 test "the study may come from standard input" with scenarios {
   with_tool(() => {
-    expect findings("--margin 5", study) == findings("in --margin 5")
-    expect findings("- --margin 5", study) == findings("in --margin 5")
+    expect findings("--margin 5", two_solvents) == findings("in --margin 5")
+    expect findings("- --margin 5", two_solvents) == findings("in --margin 5")
   })
 }
 
 test "a comment that ends in a lone CR doesn't take a corner from the paint" with scenarios {
   with_tool(() => {
-    annotated = study.replace("30 40 30", "# from the second swab\r30 40 30")
+    annotated = two_solvents.replace("30 40 30", "# from the second swab\r30 40 30")
     expect not findings("--margin 5 --step 25", annotated).contains("100% Harsh")
     expect findings("--margin 5", annotated) == findings("in --margin 5")
   })
@@ -584,7 +547,7 @@ test "a name may still end in 100" with scenarios {
 
 test "a name can't send control codes to the terminal" with scenarios {
   with_tool(() => {
-    hostile = study.replace("Mild", "Mi\u{1b}[2Jld")
+    hostile = two_solvents.replace("Mild", "Mi\u{1b}[2Jld")
     expect not run_command("--margin 5", input: hostile).stdout.contains("\u{1b}")
     expect not report_of("--margin 5 --batch 5", hostile).contains("\u{1b}")
     expect not run_command("--margin 5", input: "[\u{1b}]").stderr.contains("\u{1b}")
@@ -655,7 +618,7 @@ test "case is ignored in a Turkish name, which prints as I spelled it" with scen
 test "bad input exits with 2, and prints no report" with scenarios {
   with_tool(() => {
     expect run_command("x --margin 5") == refusal("\"x\": no such file or folder")
-    expect run_command("--margin 5", input: study.replace("48", "47"))
+    expect run_command("--margin 5", input: two_solvents.replace("48", "47"))
       == refusal("line 3: the shares total 99, not 100")
   })
 }
