@@ -22,6 +22,11 @@ pub const portrait: Str = embed "../examples/portrait.txt"
 
 pub fn portrait_with(patches: Str) -> Text { "{portrait}[patches]\n{patches}" }
 
+pub fn with_portrait_outlines(shelf: Str) -> Text {
+  (_, some(outlines)) = portrait.cut_text("[varnish]") else panic("it has one")
+  "[solvents]\n{shelf}\n[varnish]{outlines}"
+}
+
 pub fn report_of(arguments: Str, input: Str) -> Text {
   result = run_command(arguments, input: input)
   expect result.exit_code == 0 and result.stderr == ""

@@ -4,7 +4,9 @@ import ./helpers {
   Cuts, SmallLimit, all_recipes, at, average, is_enclosed, measure_between, measure_to_outline,
   untangled,
 }
-import ./command { findings, portrait, portrait_with, refusal, report_of, two_solvents }
+import ./command {
+  findings, portrait, portrait_with, refusal, report_of, two_solvents, with_portrait_outlines,
+}
 import ./blends { Solvent }
 import ./teas { Point }
 
@@ -279,10 +281,9 @@ test "patches are shown even when nothing qualifies, and a repeat shares its mar
 // The stock is at the very place of the best blend of the other two.
 test "with a patch and no --spacing, the spacing is 0" with scenarios {
   stock = `"Stock ""A"" + ethanol"`
-  (_, some(outlines)) = portrait_with("100% {stock}").cut_text("[varnish]") else panic("it has one")
   shelf = "White spirit 90 4 6\nEthanol 36 18 46\nStock \"A\" + ethanol 79.2 6.8 14"
   with_tool(() => {
-    input = "[solvents]\n{shelf}\n[varnish]{outlines}"
+    input = "{with_portrait_outlines(shelf)}[patches]\n100% {stock}"
     expect findings("--margin 5 --ingredients 2 --top 4", input).ends_with("""
       Candidates for trial patches, more than 0 apart, most clearance first (4 of 15; --top shows more):
       Rank  Mark  Clearance  Disp.  Polar  Hydr.  By volume
@@ -620,6 +621,25 @@ test "bad input exits with 2, and prints no report" with scenarios {
     expect run_command("x --margin 5") == refusal("\"x\": no such file or folder")
     expect run_command("--margin 5", input: two_solvents.replace("48", "47"))
       == refusal("line 3: the shares total 99, not 100")
+    expect run_command("--margin 5", input: portrait.replace("36  18  46", "36  18  45"))
+      == refusal("line 9: the shares total 99, not 100")
+  })
+}
+
+test "corners that are out of order are refused, with the edges that meet" with scenarios {
+  swapped = portrait.replace("44  46  10\n26  50  24", "26  50  24\n44  46  10")
+  message = "the paint outline runs into itself, where the edge from (58 27 15) to (26 50 24)"
+    + " meets the one from (44 46 10) to (20 30 50); list its corners in order around it"
+  with_tool(() => {
+    expect run_command("--margin 5", input: swapped) == refusal(message)
+  })
+}
+
+test "a patch that names a solvent twice is refused" with scenarios {
+  input = portrait_with("30% Ethanol + 40% Toluene + 30% ETHANOL\n")
+  with_tool(() => {
+    expect run_command("--margin 5", input: input)
+      == refusal("line 28: the recipe names \"ETHANOL\" twice")
   })
 }
 
