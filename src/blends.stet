@@ -14,11 +14,11 @@ pub data Part { solvent: Size, percent: Percent }
 pub data Blend { parts: List<Part> } where parts.sum(part => part.percent) == 100
 
 // Which blends to try.
-pub data Plan { step: Step, max_ingredients: Ingredients }
+pub data Plan { step: Step, max_ingredients: IngredientCount }
 pub type Step = Percent where 100 % it == 0, "has to be 1, 2, 4, 5, 10, 20, 25, 50 or 100"
 
 // The triangle is flat, so three of the solvents can reach any point that more of them can.
-pub type Ingredients = Int where 1 <= it <= 3
+pub type IngredientCount = Int where 1 <= it <= 3
 
 pub fn Blend.position(self, solvents: [Solvent]) -> Point {
   require every part in @parts { part.solvent < solvents.size }

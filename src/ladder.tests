@@ -190,7 +190,7 @@ test "the ladder is the top of a plain search's, ties and counts included" (
   paint: [Coarse; 3],
   margin: SmallMargin,
   step: CoarseStep,
-  max_ingredients: blends.Ingredients,
+  max_ingredients: blends.IngredientCount,
   limit: SmallLimit,
   spacing: SmallMargin,
 ) {

@@ -2,7 +2,7 @@
 import cli
 import io
 import system
-import ./blends { Ingredients, Plan, Step }
+import ./blends { IngredientCount, Plan, Step }
 import ./input
 import ./ladder { Limit }
 import ./pipette { Batch }
@@ -18,7 +18,7 @@ data Options {
   file: cli.FileOrDash?,
   margin: Length,  // how far to stay from the paint region; a side is 100 long
   step: Step = 10,  // blend in steps of this percentage, which has to divide 100
-  ingredients: Ingredients = 3,  // the most solvents in one blend
+  ingredients: IngredientCount = 3,  // the most solvents in one blend
   top: Limit = 10,  // the most candidates to list
   spacing: Length?,  // list only mixtures more than this far from each other and from patches
   batch: Batch?,  // show what to measure out to mix this many millilitres of each candidate

@@ -760,7 +760,7 @@ fn Paper.clearance(self, recipe: [Int]) -> F64? {
   if clearance > F64(@margin) + float_error { clearance } else { none }
 }
 
-fn Paper.check(self, step: Step, ingredients: Ingredients, top: Limit) {
+fn Paper.check(self, step: Step, ingredients: IngredientCount, top: Limit) {
   options = "--margin {@margin} --step {step} --ingredients {ingredients} --top {top}"
   report = report_of(options, @input())
   expect read_outline(report, "Varnish") == @varnish and read_outline(report, "Paint") == @paint
@@ -793,7 +793,7 @@ test "each printed row is true of its printed recipe, and no better one is left 
   varnish: [Cuts; 3],
   paint: [Cuts; 2],
   margin: SmallMargin,
-  ingredients: Ingredients,
+  ingredients: IngredientCount,
   top: SmallLimit,
 ) with scenarios {
   paper = Paper {
