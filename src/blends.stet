@@ -1,10 +1,7 @@
-// Recipes for mixing solvents, and where they land on the triangle.
+// Blends of solvents: which ones are tried, and where they land on the triangle.
 import ./teas { Point, Shares }
 
 pub data Solvent { name: Text, shares: Shares }
-
-// In a recipe, a plus in a name would look like the start of another ingredient.
-pub fn needs_quotes(name: Str) -> Bool { name.has('+') or name.has('"') }
 
 pub type Percent = Int where 1 <= it <= 100
 

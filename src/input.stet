@@ -1,8 +1,9 @@
 // Reads a study from its text. README.md describes the layout.
 import unicode
-import ./blends { Blend, Part, Percent, Solvent }
+import ./blends { Blend, Part, Solvent }
 import ./ladder { Study }
 import ./names { as_it_looks, key_of }
+import ./recipes { Ingredient }
 import ./region { Region }
 import ./teas { Figure, Point, Share, Shares }
 
@@ -25,11 +26,7 @@ pub type Problem =
   | ends_in_total
   | shares_in_name
   | repeated_solvent(Text)
-  | not_a_recipe
-  | bad_percent(Text)
-  | bad_quotes(Text)
-  | bad_percent_total(Int)
-  | repeated_ingredient(Text)
+  | bad_recipe(recipes.Fault)
   | unknown_solvent(Text)
 
 pub fn Mistake.message(self) -> Text {
@@ -58,13 +55,7 @@ fn Problem.message(self) -> Text {
     :ends_in_total => "the last figure looks like a total; give only the three shares"
     :shares_in_name => "the name has three shares in it; give each solvent its own line"
     :repeated_solvent(name) => "there's already a solvent called \"{name}\""
-    :not_a_recipe => "expected a recipe, such as 70% White spirit + 30% Ethanol"
-    :bad_percent(word) => "\"{word}\" isn't a whole percentage from 1% to 100%"
-    :bad_quotes(name) =>
-      "{name} isn't written as the list prints a name, which is in quotes only if it has a + or"
-        + " a quote, with its own quotes doubled; between solvents, a + has a space on each side"
-    :bad_percent_total(total) => "the percentages total {total}, not 100"
-    :repeated_ingredient(name) => "the recipe names \"{name}\" twice"
+    :bad_recipe(fault) => fault.message()
     :unknown_solvent(name) => "there's no solvent called \"{name}\""
   }
 }
@@ -112,7 +103,6 @@ type Draft {
 
 // Patches may come before their solvents, so their names are looked up at the end.
 data Patch { line: Int, recipe: List<Ingredient> }
-data Ingredient { percent: Percent, name: Text }
 
 fn Draft.read_line(edit self, number: Int, bytes: [u8]) {
   text = bytes.utf8() else fail Problem.not_utf8
@@ -180,49 +170,7 @@ fn Draft.blend_of(self, patch: Patch) -> Blend {
 }
 
 fn read_recipe(line: Str) -> List<Ingredient> {
-  recipe = split_at_pluses(as_it_looks(line).words().list()).map(words => read_ingredient(words))
-  var keys = Set<Text>()
-  for ingredient in recipe {
-    if not keys.add(key_of(ingredient.name)) { fail Problem.repeated_ingredient(ingredient.name) }
-  }
-
-  total = recipe.sum(ingredient => ingredient.percent)
-  if total != 100 { fail Problem.bad_percent_total(total) }
-  recipe
-}
-
-// A plus that's inside quotes is part of a name.
-fn split_at_pluses(words: [Str]) -> List<[Str]> {
-  var runs = List<[Str]>(), start = 0, is_quoted = false
-  for index, word in words {
-    if word.count("\"") % 2 == 1 { is_quoted = not is_quoted }
-    if word == "+" and not is_quoted {
-      runs.push(words[start..index])
-      start = index + 1
-    }
-  }
-
-  runs.push(words[start..])
-  runs
-}
-
-fn read_ingredient(words: [Str]) -> Ingredient {
-  [amount, _, ..] = words else fail Problem.not_a_recipe
-  digits = amount.strip_suffix("%") else fail Problem.not_a_recipe
-  percent = as_percent(digits) else fail Problem.bad_percent(amount)
-  written = words[1..].join(" ")
-  name = unquoted(written) else fail Problem.bad_quotes(written)
-  Ingredient { percent, name }
-}
-
-fn as_percent(digits: Str) -> Percent? { Percent.of(try digits.parse_digits(10)) }
-
-// This is none unless the name is quoted just as the list would quote it.
-fn unquoted(written: Str) -> Text? {
-  if not blends.needs_quotes(written) { return Text(written) }
-  inner = try written.strip_prefix("\"")?.strip_suffix("\"")
-  if not blends.needs_quotes(inner) or inner.replace("\"\"", "").has('"') { return none }
-  inner.replace("\"\"", "\"")
+  recipes.parse(line) catch fault { fail Problem.bad_recipe(fault) }
 }
 
 fn read_corner(words: [Str]) -> Point {

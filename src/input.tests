@@ -430,6 +430,6 @@ test "a patch has quotes just where the list would" {
     `"Stock ""A"" + ethanol`,
     `"Stock ""A"" + ethanol" too`,
   )
-  expect parse(with_patches("100% {name}")) fails :on_line(2, :bad_quotes(_))
+  expect parse(with_patches("100% {name}")) fails :on_line(2, :bad_recipe(:bad_quotes(_)))
   expect complaint(with_patches("100% {name}")).starts_with("line 2: {name} isn't written as")
 }

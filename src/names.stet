@@ -1,5 +1,5 @@
 // How a solvent's name looks, prints and matches. These have to agree, since a recipe that's
-// printed may come back as a patch.
+// printed may come back as a patch. The quotes and marks around a name are in recipes.stet.
 import unicode
 
 // A recipe has only the printed name to say which solvent it means, so what doesn't show there

@@ -2,16 +2,16 @@
 import unicode
 import ./blends { Blend, Plan, Solvent }
 import ./ladder { Candidate, Ladder, PatchVerdict, Study, Tally }
-import ./names { as_printed, has_right_to_left }
-import ./pipette { Batch, Portion }
+import ./names { as_printed }
+import ./pipette { Batch }
 import ./plot { Plot, Shade }
+import ./recipes
 import ./region { Region }
 import ./teas { Length }
 
 const solvent_symbols = "ABCDEFGHIJKLMNOPQRSTUVWYZ"  // X would look like the paint's shading.
 const patch_symbols = solvent_symbols.lower_ascii()
 const rank_symbols = "123456789"
-const left_to_right_mark = "\u{200e}"
 
 pub fn render(
   study: Study,
@@ -86,7 +86,7 @@ fn patch_table(study: Study, margin: Length, edit plot: Plot) -> Text {
     rows.push(
       ["{mark}", clearance].list()
         + share_cells(point)
-        + [Text(wording_of(verdict)), recipe(patch, study.solvents)]
+        + [Text(wording_of(verdict)), recipes.write(patch, study.solvents)]
     )
   }
 
@@ -149,7 +149,7 @@ fn candidate_table(study: Study, ladder: Ladder, edit plot: Plot) -> Text {
     rows.push(
       ["{index + 1}", "{mark}", "{candidate.clearance.rounded_down()}"].list()
         + share_cells(candidate.point)
-        + [recipe(candidate.blend, study.solvents)]
+        + [recipes.write(candidate.blend, study.solvents)]
     )
   }
 
@@ -162,7 +162,7 @@ fn amount_table(candidates: [Candidate], solvents: [Solvent], batch: Batch) -> T
   var rows: List<List<Text>> = [["Rank", "Measure out"]]
   for index, blend in listed {
     instruction = match pipette.measure(blend, batch) {
-      some(portions) => measured_recipe(portions, solvents)
+      some(portions) => recipes.write_amounts(portions, solvents)
       none => "Can't be measured exactly: try --batch {suggested}."
     }
 
@@ -176,10 +176,13 @@ fn amount_table(candidates: [Candidate], solvents: [Solvent], batch: Batch) -> T
 // so it's given a placeholder for each.
 fn format_with_recipes(take rows: List<List<Text>>, alignments: [unicode.Align]) -> Text {
   placeholder = "?"
-  var recipes = List<Text>(), formatted = ""
-  for edit row in rows { recipes.push(replace(edit row[row.size - 1], placeholder)) }
+  var last_cells = List<Text>(), formatted = ""
+  for edit row in rows {
+    last_cells.push(replace(edit row[row.size - 1], placeholder))
+  }
+
   for index, line in unicode.format_table(rows, alignments).lines() {
-    formatted.add("{line.trim_suffix(placeholder)}{recipes[index]}\n")
+    formatted.add("{line.trim_suffix(placeholder)}{last_cells[index]}\n")
   }
 
   formatted
@@ -187,31 +190,6 @@ fn format_with_recipes(take rows: List<List<Text>>, alignments: [unicode.Align])
 
 fn share_cells(point: teas.Point) -> List<Text> {
   [point.dispersion, point.polar, point.hydrogen].map(ticks => "{teas.nearest_figure(ticks)}")
-}
-
-fn recipe(blend: Blend, solvents: [Solvent]) -> Text {
-  blend.parts
-    .map(part => "{part.percent}% {as_ingredient(solvents[part.solvent].name)}")
-    .join(" + ")
-}
-
-fn measured_recipe(portions: [Portion], solvents: [Solvent]) -> Text {
-  portions
-    .map(portion => "{portion.amount} ml {as_ingredient(solvents[portion.solvent].name)}")
-    .join(" + ")
-}
-
-// Without the marks, a right-to-left name would be displayed beside another solvent's figure.
-fn as_ingredient(name: Str) -> Text {
-  written = quoted_if_needed(as_printed(name))
-  if not has_right_to_left(written) { return written }
-  "{left_to_right_mark}{written}{left_to_right_mark}"
-}
-
-fn quoted_if_needed(take name: Text) -> Text {
-  if not blends.needs_quotes(name) { return name }
-  escaped = name.replace("\"", "\"\"")
-  "\"{escaped}\""
 }
 
 fn short(length: Length) -> Text { length.text().without_trailing_zeros() }
