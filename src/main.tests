@@ -7,6 +7,7 @@ import ./helpers {
 import ./command {
   findings, portrait, portrait_with, refusal, report_of, two_solvents, with_portrait_outlines,
 }
+import ./printed { Row, read_outline, read_rows }
 import ./blends { Solvent }
 import ./teas { Point }
 
@@ -692,51 +693,6 @@ test "a reader that goes away ends the tool with 141" with scenarios {
   })
 }
 
-// A row of the list, as it was printed. The recipe has a percentage for each solvent.
-data Row { rank: Int, clearance: F64, shares: List<F64>, recipe: List<Int> }
-
-fn read_figure(word: Str) -> F64 { word.to_float() else panic("{word} isn't a number") }
-
-fn read_row(line: Str, solvents: [Solvent]) -> Row {
-  words = line.words().list()
-  var recipe = List.filled(solvents.size, 0)
-  for part in words[6..].join(" ").split_text(" + ") {
-    (percent, some(name)) = part.cut_text("% ") else panic("{part} isn't an ingredient")
-    index = solvents.find_where(each => each.name == name) else panic("there's no {name}")
-    recipe[index] += percent.to_int() else panic("{percent} isn't a percentage")
-  }
-
-  Row {
-    rank: words[0].to_int() else panic("a row begins with its rank"),
-    clearance: read_figure(words[2]),
-    shares: words[3..6].map(word => read_figure(word)),
-    recipe,
-  }
-}
-
-fn read_rows(report: Str, solvents: [Solvent]) -> List<Row> {
-  (_, some(rows)) = report.cut_text("By volume\n") else return []
-  rows.lines().map(line => read_row(line, solvents))
-}
-
-// The corners on the report's line for this material, which has to count them.
-fn read_outline(report: Str, material: Str) -> List<Point> {
-  (_, some(rest)) = report.cut_text("\n{material} outline, ") else panic("it's in every report")
-  (count, some(listed)) = rest.lines()[0].cut_text(" corners: ") else panic("it has a count")
-  corners =
-    listed.split_text(") (").map(corner => read_corner(corner.trim_chars("(").trim_chars(")")))
-  expect count == "{corners.size}"
-  corners
-}
-
-fn read_corner(text: Str) -> Point {
-  ticks = text.words().map(word => {
-    (read_figure(word) * 10_000.0).round().to_int() else panic("{word} isn't a share")
-  })
-
-  Point { dispersion: ticks[0], polar: ticks[1], hydrogen: ticks[2] }
-}
-
 // What a conservator could work out with a ruler, from the input alone.
 data Paper { solvents: List<Solvent>, varnish: List<Point>, paint: List<Point>, margin: Length }
 
@@ -765,23 +721,25 @@ fn Paper.check(self, step: Step, ingredients: IngredientCount, top: Limit) {
   report = report_of(options, @input())
   expect read_outline(report, "Varnish") == @varnish and read_outline(report, "Paint") == @paint
 
-  rows = read_rows(report, @solvents)
+  rows = read_rows(report, :candidates)
   recipes = all_recipes(@solvents.size, step, ingredients)
   best = recipes.filter_map(recipe => @clearance(recipe)).sorted_by(clearance => -clearance)
   expect rows.size == min(best.size, top)
-  expect Set.of(rows.map(row => copy row.recipe)).size == rows.size
+  expect Set.of(rows.map(row => row.recipe(@solvents))).size == rows.size
   expect report.contains("No mixture qualifies") == best.is_empty()
   if not best.is_empty() { expect not report.contains("Finer steps") }
 
   for index, row in rows {
-    expect row.rank == index + 1 and recipes.has(row.recipe)
-    clearance = @clearance(row.recipe) else panic("{row.recipe} is listed, but doesn't qualify")
+    listed = row.recipe(@solvents)
+    expect row.cell("Rank") == "{index + 1}" and recipes.has(listed)
+    clearance = @clearance(listed) else panic("{listed} is listed, but doesn't qualify")
     expect (clearance - best[index]).abs() < float_error
-    expect -float_error < clearance - row.clearance < 0.01 + float_error
+    expect -float_error < clearance - row.figure("Clearance") < 0.01 + float_error
 
-    point = average(row.recipe, @solvents)
-    for column, ticks in [point.dispersion, point.polar, point.hydrogen] {
-      expect (row.shares[column] - F64(ticks) / 10_000.0).abs() < 0.005 + float_error
+    point = average(listed, @solvents)
+    shares = [("Disp.", point.dispersion), ("Polar", point.polar), ("Hydr.", point.hydrogen)]
+    for (heading, ticks) in shares {
+      expect (row.figure(heading) - F64(ticks) / 10_000.0).abs() < 0.005 + float_error
     }
   }
 }
@@ -820,8 +778,8 @@ test "so it is for every row of a long list, between two concave regions" with s
 
   with_tool(() => {
     paper.check(5, 3, 1000)
-    rows = read_rows(findings("--margin 1.25 --step 5 --top 1000", paper.input()), paper.solvents)
-    expect rows.count(row => not row.recipe.has(0)) > 50
+    rows = read_rows(findings("--margin 1.25 --step 5 --top 1000", paper.input()), :candidates)
+    expect rows.count(row => not row.recipe(paper.solvents).has(0)) > 50
   })
 }
 
@@ -831,15 +789,14 @@ fn Paper.verdict(self, point: Point) -> Str {
   if is_enclosed(point, @varnish) { "qualifies" } else { "outside varnish" }
 }
 
-fn Paper.check_patch_row(self, line: Str, recipe: [Int]) {
+fn Paper.check_patch_row(self, row: Row, recipe: [Int]) {
   point = average(recipe, @solvents)
-  expect line.contains("  {@verdict(point)}  ") and line.ends_with("  {@written(recipe)}")
-  shown = line.words().list()[1]
+  expect row.cell("Verdict") == @verdict(point) and row.cell("By volume") == @written(recipe)
   if is_enclosed(point, @paint) {
-    expect shown == "-"
+    expect row.cell("Clearance") == "-"
   } else {
     expect -float_error
-      < measure_to_outline(point, @paint) - read_figure(shown)
+      < measure_to_outline(point, @paint) - row.figure("Clearance")
       < 0.01 + float_error
   }
 }
@@ -870,14 +827,16 @@ test "each printed patch is judged as on paper, and the printed list keeps its d
   input = paper.input() + "[patches]\n" + patches.map(patch => paper.written(patch)).join("\n")
   with_tool(() => {
     report = report_of("--margin {margin} --spacing {spacing} --step 20 --top 100", input)
-    (before, some(list)) = report.cut_text("\n\nTried ") else panic("every report has a summary")
-    for index, line in before.lines().last_items(3) { paper.check_patch_row(line, patches[index]) }
+    patch_rows = read_rows(report, :patches)
+    expect patch_rows.size == patches.size
+    for index, row in patch_rows { paper.check_patch_row(row, patches[index]) }
 
     var places = patches.map(patch => average(patch, paper.solvents))
     reach = F64(spacing) + 0.000_000_000_001
-    for row in read_rows(list, paper.solvents) {
-      point = average(row.recipe, paper.solvents)
-      expect paper.clearance(row.recipe) is not none
+    for row in read_rows(report, :candidates) {
+      listed = row.recipe(paper.solvents)
+      point = average(listed, paper.solvents)
+      expect paper.clearance(listed) is not none
       expect places.all(place => measure_between(place, point) > reach)
       places.push(point)
     }
@@ -897,11 +856,9 @@ fn by_hand(percent: Int, batch: Int) -> Text? {
 }
 
 // What to measure out for a row of the list, or none if the pipette can't.
-fn row_by_hand(line: Str, batch: Int) -> Text? {
+fn row_by_hand(row: Row, batch: Int) -> Text? {
   var amounts = List<Text>()
-  for part in line.words().list()[6..].join(" ").split_text(" + ") {
-    (digits, some(name)) = part.cut_text("% ") else panic("{part} isn't an ingredient")
-    percent = digits.to_int() else panic("{digits} isn't a percentage")
+  for (percent, name) in row.ingredients() {
     amounts.push("{try by_hand(percent, batch)} ml {name}")
   }
 
@@ -909,20 +866,18 @@ fn row_by_hand(line: Str, batch: Int) -> Text? {
 }
 
 fn check_amounts(arguments: Str, batch: Batch) {
-  (_, some(list)) =
-    findings(arguments, portrait).cut_text("By volume\n") else panic("the example has candidates")
-  listed = list.lines()
+  listed = read_rows(findings(arguments, portrait), :candidates)
+  expect not listed.is_empty()
   var suggested = batch + 1
-  while listed.any(line => row_by_hand(line, suggested) is none) { suggested += 1 }
+  while listed.any(row => row_by_hand(row, suggested) is none) { suggested += 1 }
 
-  rows = listed.map(line => {
-    instruction =
-      row_by_hand(line, batch) else "Can't be measured exactly: try --batch {suggested}."
-    "{line[..4]}  {instruction}\n"
+  lines = listed.map(row => {
+    instruction = row_by_hand(row, batch) else "Can't be measured exactly: try --batch {suggested}."
+    "{row.cell("Rank").pad_start("Rank".size)}  {instruction}\n"
   })
 
   expect added_by_batch(batch, arguments)
-    == "\nTo mix {batch} ml of each:\nRank  Measure out\n{rows.join("")}"
+    == "\nTo mix {batch} ml of each:\nRank  Measure out\n{lines.join("")}"
 }
 
 test "each row's amounts are its printed percentages of the batch, or it suggests a batch" (

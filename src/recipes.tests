@@ -3,7 +3,8 @@ import ./helpers { shares }
 import ./input
 import ./blends { Plan }
 import ./ladder { Ladder }
-import ./report { render, table_rows }
+import ./printed { read_ingredients, read_rows }
+import ./report { render }
 
 // Pieces of names, most of which are also pieces of a recipe.
 table Piece | text: Str {
@@ -15,29 +16,6 @@ table Piece | text: Str {
   quote     | "\""
 }
 
-// Reads a recipe as a person would, for whom any plus outside quotes begins another ingredient.
-fn read_recipe(text: Str) -> List<(Text, Text)> {
-  var ingredients: List<Text> = [""], is_quoted = false
-  for char in text.chars {
-    if char == '"' { is_quoted = not is_quoted }
-    if char == '+' and not is_quoted {
-      ingredients.push("")
-    } else {
-      ingredients[ingredients.size - 1].push_char(char)
-    }
-  }
-
-  ingredients.map(ingredient => {
-    (percent, name) = ingredient.trim().cut_text("% ")
-    (Text(percent), without_quotes(name else ""))
-  })
-}
-
-fn without_quotes(name: Str) -> Text {
-  inner = name.strip_prefix("\"")?.strip_suffix("\"") else return Text(name)
-  inner.replace("\"\"", "\"")
-}
-
 test "a recipe reads as its own ingredients, whatever they're called" (pieces: [List<Piece>; 3]) {
   names = pieces.map(name => Text(name.map(piece => piece.text).join("").trim()))
   if names.any(name => name.is_empty()) { return }  // The input refuses a solvent with no name.
@@ -45,8 +23,8 @@ test "a recipe reads as its own ingredients, whatever they're called" (pieces: [
   solvents = names.map(name => Solvent { name, shares: shares(0, 0) })
   percents = [20, 30, 50]
   blend = Blend { parts: List.filled_by(3, n => blends.Part { solvent: n, percent: percents[n] }) }
-  expect read_recipe(write(blend, solvents))
-    == List.filled_by(3, n => ("{percents[n]}", copy names[n]))
+  expect read_ingredients(write(blend, solvents))
+    == List.filled_by(3, n => (percents[n], copy names[n]))
 }
 
 test "a printed recipe is read back as the same patch" (pieces: [List<Piece>; 3]) {
@@ -82,7 +60,7 @@ fn search_and_report(text: Str, step: blends.Step) -> (Ladder, Text) {
 // Pastes the whole list back as patches, and returns the report that it came from.
 fn check_list_pastes_back(names: [Text], step: blends.Step) -> Text {
   (found, report) = search_and_report(input_with(names), step)
-  recipes = table_rows(report, "By volume").map(row => row[6..].join(" "))
+  recipes = read_rows(report, :candidates).map(row => Text(row.cell("By volume")))
   expect recipes.size >= names.size
   expect input.parse("{input_with(names)}[patches]\n{recipes.join("\n")}").patches
     == found.candidates.map(candidate => copy candidate.blend)
@@ -208,7 +186,7 @@ test "each figure is displayed beside its own solvent, whatever the script" (dra
 
   report = check_list_pastes_back(names, 25)
   (start, some(list_and_amounts)) = report.cut_text("Candidates") else panic("all qualify")
-  of_all_three = table_rows(report, "By volume")[14][6..].join(" ")
+  of_all_three = Text(read_rows(report, :candidates)[14].cell("By volume"))
   (_, patched) = search_and_report("{input_with(names)}[patches]\n{of_all_three}", 100)
   (_, some(patches)) = patched.cut_text("By volume\n") else panic("there's a patch")
   (patch, _) = patches.cut('\n')
