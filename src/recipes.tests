@@ -27,26 +27,16 @@ test "a recipe reads as its own ingredients, whatever they're called" (pieces: [
     == List.filled_by(3, n => (percents[n], copy names[n]))
 }
 
-test "a printed recipe is read back as the same patch" (pieces: [List<Piece>; 3]) {
-  // A letter in the middle keeps the names distinct, and leaves either end to the pieces.
-  shelf = List.filled_by(3, n => {
-    words = pieces[n].map(piece => Text(piece.text))
-    half = words.size / 2
-    "{words[..half].join("")}{"ABC"[n..n + 1]}{words[half..].join("")} 100 0 0\n"
-  })
-
-  corners = "100 0 0\n0 100 0\n0 0 100\n"
-  text = "[solvents]\n{shelf.join("")}[varnish]\n{corners}[paint]\n{corners}"
-  percents = [20, 30, 50]
-  blend = Blend { parts: List.filled_by(3, n => blends.Part { solvent: n, percent: percents[n] }) }
-  printed = write(blend, input.parse(text).solvents)
-  expect input.parse("{text}[patches]\n{printed}").patches == [blend]
-}
-
 // Every blend of these solvents qualifies.
 fn input_with(names: [Text]) -> Text {
   shelf = names.map(name => "{name} 80 10 10\n").join("")
   "[varnish]\n100 0 0\n50 50 0\n50 0 50\n[paint]\n0 100 0\n20 80 0\n0 80 20\n[solvents]\n{shelf}"
+}
+
+// A middle that differs keeps names distinct, and leaves both of their ends to the drawn parts.
+fn name_around(middle: Str, parts: [Text]) -> Text {
+  half = parts.size / 2
+  "{parts[..half].join("")}{middle}{parts[half..].join("")}"
 }
 
 fn search_and_report(text: Str, step: blends.Step) -> (Ladder, Text) {
@@ -108,14 +98,17 @@ fn Fragment.spelled(self) -> Text {
   if char.is_space() or char == '#' { " " } else { "{char}" }
 }
 
-test "the list pastes back as the same mixtures, whatever the names" (drawn: [List<Fragment>; 3]) {
-  names = List.filled_by(3, n => {
-    parts = drawn[n].map(fragment => fragment.spelled())
-    half = parts.size / 2
-    "{parts[..half].join("")}No.{n}{parts[half..].join("")}"
-  })
+// Few fragments are pieces of a recipe, so a second shelf has names that are made only of those.
+test "the list pastes back as the same mixtures, whatever the names" (
+  fragments: [List<Fragment>; 3],
+  pieces: [List<Piece>; 3],
+) {
+  varied = List.filled_by(3, n => name_around("No.{n}", fragments[n].map(each => each.spelled())))
+  _ = check_list_pastes_back(varied, 25)
 
-  _ = check_list_pastes_back(names, 25)
+  like_recipes =
+    List.filled_by(3, n => name_around("No.{n}", pieces[n].map(piece => Text(piece.text))))
+  _ = check_list_pastes_back(like_recipes, 10)
 }
 
 // Persian is misspelled without its non-joiners.
@@ -177,13 +170,9 @@ fn check_figures_stay_put(line: Str) {
 type Signs = List<Sign> where it.size <= 5
 
 test "each figure is displayed beside its own solvent, whatever the script" (drawn: [Signs; 3]) {
-  // The dashes keep the names distinct, and have no direction.
-  names = List.filled_by(3, n => {
-    signs = drawn[n].map(sign => Text(sign.text))
-    half = signs.size / 2
-    "{signs[..half].join("")}{"-".repeat(n + 1)}{signs[half..].join("")}"
-  })
-
+  // The dashes have no direction.
+  names =
+    List.filled_by(3, n => name_around("-".repeat(n + 1), drawn[n].map(sign => Text(sign.text))))
   report = check_list_pastes_back(names, 25)
   (start, some(list_and_amounts)) = report.cut_text("Candidates") else panic("all qualify")
   of_all_three = Text(read_rows(report, :candidates)[14].cell("By volume"))
