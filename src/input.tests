@@ -1,8 +1,8 @@
 import ./helpers { Coarse, Cuts, at, shares, untangled }
 
-const regions = "[varnish]\n100 0 0\n50 50 0\n50 0 50\n[paint]\n0 100 0\n20 80 0\n0 80 20\n"
+pub const regions = "[varnish]\n100 0 0\n50 50 0\n50 0 50\n[paint]\n0 100 0\n20 80 0\n0 80 20\n"
 
-fn complaint(contents: [u8]) -> Text {
+pub fn complaint(contents: [u8]) -> Text {
   _ = parse(contents) catch mistake { return mistake.message() }
   "accepted"
 }
@@ -18,15 +18,6 @@ test "names may have spaces and digits, and layout doesn't matter" {
   ]
   expect study.varnish.corners == [at(0, 0), at(50, 0), at(0, 50)]
   expect study.paint.corners == [at(100, 0), at(80, 0), at(80, 20)]
-}
-
-test "names that differ only at the end are different solvents" {
-  expect parse(regions + "[solvents]\nShellsol D40 97 2 1\nShellsol D60 97 2 1").solvents.size == 2
-}
-
-test "a name that was pasted with a no-break space is still the same name" {
-  expect complaint(regions + "[solvents]\nWhite spirit 90 4 6\nWhite\u{a0}spirit 80 7 13")
-    == "line 11: there's already a solvent called \"White spirit\""
 }
 
 test "figures in a comment are never taken for a solvent's" {
@@ -134,43 +125,31 @@ test "every line is read and counted, however the one before it ends" (tails: [T
 }
 
 // Text from a web page or a PDF has spaces that aren't ASCII, and characters that don't show.
-table Space   | text: Str {
-  plain       | " "
-  tab         | "\t"
-  no_break    | "\u{a0}"
-  thin        | "\u{2009}"
-  narrow      | "\u{202f}"
-  ideographic | "\u{3000}"
+pub table Space | text: Str {
+  plain         | " "
+  tab           | "\t"
+  no_break      | "\u{a0}"
+  thin          | "\u{2009}"
+  narrow        | "\u{202f}"
+  ideographic   | "\u{3000}"
 }
 
-table Unseen    | text: Str {
-  nothing       | ""
-  soft_hyphen   | "\u{ad}"
-  zero_width    | "\u{200b}"
-  left_to_right | "\u{200e}"
-  word_joiner   | "\u{2060}"
-  byte_order    | "\u{feff}"
-  embedding     | "\u{202a}"
-  isolate       | "\u{2068}"
-  bell          | "\u{7}"
-  high_control  | "\u{9b}"
+pub table Unseen | text: Str {
+  nothing        | ""
+  soft_hyphen    | "\u{ad}"
+  zero_width     | "\u{200b}"
+  left_to_right  | "\u{200e}"
+  word_joiner    | "\u{2060}"
+  byte_order     | "\u{feff}"
+  embedding      | "\u{202a}"
+  isolate        | "\u{2068}"
+  bell           | "\u{7}"
+  high_control   | "\u{9b}"
 }
 
 test "any kind of space parts words, and may pad a line" (space: Space) {
   plain = " [solvents] \n \nWhite spirit 90 4 6 # mine\n{regions}"
   expect parse(plain.replace(" ", space.text)) == parse(plain)
-}
-
-test "a solvent's name has to look different from the others, and from no name" (
-  space: Space,
-  unseen: [Unseen; 4],
-) {
-  [a, b, c, d] = unseen.map(each => each.text) else panic("there are four")
-  start = regions + "[solvents]\nWhite spirit 90 4 6\n"
-  name = "{a}Whi{b}te{space.text}{c} spirit{d}"
-  expect parse("{start}{name} 80 7 13") fails :on_line(11, :repeated_solvent(_))
-  expect parse("{start}{a}{space.text}{b} 80 7 13") fails :on_line(11, :not_a_solvent)
-  expect parse("{start}{name}s 80 7 13").solvents.size == 2
 }
 
 // Words of a name, many of which are figures or look like them.
@@ -317,10 +296,10 @@ const shelf = """
   """
 
 // The patches come first, so the first of them is on line 2.
-fn with_patches(lines: Str) -> Text { "[patches]\n{lines}\n{regions}{shelf}" }
+pub fn with_patches(lines: Str) -> Text { "[patches]\n{lines}\n{regions}{shelf}" }
 
 // Each patch, as a percentage for each solvent.
-fn patches_in(lines: Str) -> List<List<Int>> {
+pub fn patches_in(lines: Str) -> List<List<Int>> {
   parse(with_patches(lines)).patches.map(patch => helpers.recipe_of(patch, 4))
 }
 
@@ -335,54 +314,6 @@ test "a patch may have any number of solvents, and is kept in the solvents' orde
   line = `1% Ethanol + 2% "Stock ""A"" + ethanol" + 64% Toluene + 33% White spirit  # Monday`
   expect parse(with_patches(line)).patches[0].parts.map(part => (part.solvent, part.percent))
     == [(0, 33), (1, 64), (2, 1), (3, 2)]
-}
-
-test "a patch's names match whatever their case, spacing and invisible characters" (
-  space: Space,
-  unseen: Unseen,
-) {
-  line = `30% ~WHI~TE ~ spirit~ + 70% ~" stock  ""a"" + ETHANOL~ "~`
-  expect patches_in(line.replace(" ", space.text).replace("~", unseen.text)) == [[30, 0, 0, 70]]
-}
-
-// Ways to write a letter. Two are the same letter just if they have the same number.
-table Letter      | text: Str        | number: Int {
-  small_i         | "i"              | 0
-  capital_i       | "I"              | 0
-  dotless_i       | "\u{131}"        | 0
-  dotted_i        | "\u{130}"        | 0
-  capital_and_dot | "I\u{307}"       | 0
-  small_and_dot   | "i\u{307}"       | 0
-  circumflex_i    | "\u{ce}"         | 1
-  on_dotless_i    | "\u{131}\u{302}" | 1
-  on_dotted_i     | "\u{130}\u{302}" | 1
-  ogonek_i        | "\u{12f}"        | 2
-  under_dotted_i  | "\u{130}\u{328}" | 2
-  small_z         | "z"              | 3
-  dotted_z        | "\u{17c}"        | 4
-  z_and_dot       | "Z\u{307}"       | 4
-  capital_sigma   | "\u{3a3}"        | 5
-  final_sigma     | "\u{3c2}"        | 5
-}
-
-test "names match just when they have the same letters, as repeats and in patches" (
-  around: [Letter; 2],
-) {
-  for letter in Letter.all {
-    for other in Letter.all {
-      first = "{around[0].text}{letter.text}{around[1].text}"
-      second = "{around[0].text}{other.text}{around[1].text}"
-      start = "{regions}[solvents]\n{first} 90 4 6\n"
-      (as_solvent, as_patch) = ("{start}{second} 80 7 13", "{start}[patches]\n100% {second}")
-      if letter.number == other.number {
-        expect parse(as_solvent) fails :on_line(11, :repeated_solvent(_))
-        expect parse(as_patch).solvents[0].name == first
-      } else {
-        expect parse(as_solvent).solvents[1].name == second
-        expect parse(as_patch) fails :on_line(12, :unknown_solvent(_))
-      }
-    }
-  }
 }
 
 test "a patch that isn't a recipe is refused" {

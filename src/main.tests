@@ -547,27 +547,6 @@ test "a name may still end in 100" with scenarios {
   })
 }
 
-test "a name can't send control codes to the terminal" with scenarios {
-  with_tool(() => {
-    hostile = two_solvents.replace("Mild", "Mi\u{1b}[2Jld")
-    expect not run_command("--margin 5", input: hostile).stdout.contains("\u{1b}")
-    expect not report_of("--margin 5 --batch 5", hostile).contains("\u{1b}")
-    expect not run_command("--margin 5", input: "[\u{1b}]").stderr.contains("\u{1b}")
-  })
-}
-
-test "direction marks and control characters are left out of the report" with scenarios {
-  with_tool(() => {
-    plain = portrait_with("80% White spirit + 20% Ethanol")
-    pasted = plain
-      .replace("\nWhite", "\nWhi\u{7}te")
-      .replace("\nToluene", "\n\u{2068}Toluene\u{2069}")
-      .replace("\nEthanol", "\n\u{202a}Ethanol\u{202c}")
-    options = "--margin 5 --top 2 --batch 5"
-    expect report_of(options, pasted) == report_of(options, plain)
-  })
-}
-
 test "a right-to-left name is between left-to-right marks, outside any quotes" with scenarios {
   (spirit, alcohol, ethanol) = ("טרפנטין", "كحول", "אתנול")
   with_tool(() => {
@@ -601,19 +580,6 @@ test "a right-to-left name is between left-to-right marks, outside any quotes" w
          3  1.5 ml ~{spirit}~ + 3.0 ml Toluene + 0.5 ml ~"{alcohol} ""IPA""\"~
 
       """)
-  })
-}
-
-test "case is ignored in a Turkish name, which prints as I spelled it" with scenarios {
-  with_tool(() => {
-    input = portrait_with("100% izopropanol").replace("Isopropanol", "İzopropanol")
-    report = report_of("--margin 5 --top 2", input)
-    expect report.lines().has("   a       2.53  41.00  18.00  41.00  in margin  100% İzopropanol")
-    expect report.ends_with("70% White spirit + 10% Toluene + 20% İzopropanol\n")
-
-    repeated = input.replace("\nEthanol", "\nizopropanol 41 18 41\nEthanol")
-    expect run_command("--margin 5", input: repeated)
-      == refusal("line 9: there's already a solvent called \"izopropanol\"")
   })
 }
 

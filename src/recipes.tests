@@ -48,7 +48,7 @@ fn search_and_report(text: Str, step: blends.Step) -> (Ladder, Text) {
 }
 
 // Pastes the whole list back as patches, and returns the report that it came from.
-fn check_list_pastes_back(names: [Text], step: blends.Step) -> Text {
+pub fn check_list_pastes_back(names: [Text], step: blends.Step) -> Text {
   (found, report) = search_and_report(input_with(names), step)
   recipes = read_rows(report, :candidates).map(row => Text(row.cell("By volume")))
   expect recipes.size >= names.size
@@ -109,12 +109,6 @@ test "the list pastes back as the same mixtures, whatever the names" (
   like_recipes =
     List.filled_by(3, n => name_around("No.{n}", pieces[n].map(piece => Text(piece.text))))
   _ = check_list_pastes_back(like_recipes, 10)
-}
-
-// Persian is misspelled without its non-joiners.
-test "an invisible character that does no harm is printed as it was written" {
-  name: Text = "Ethan{each("\u{ad}", "\u{200b}", "\u{200c}", "\u{200d}", "\u{fe0f}")}ol"
-  expect check_list_pastes_back([copy name], 100).count(" {name}\n") == 3
 }
 
 type Direction = left_to_right | right_to_left | neither
