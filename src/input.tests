@@ -316,51 +316,9 @@ test "a patch may have any number of solvents, and is kept in the solvents' orde
     == [(0, 33), (1, 64), (2, 1), (3, 2)]
 }
 
-test "a patch that isn't a recipe is refused" {
-  line = each(
-    "Toluene",
-    "100%",
-    "100 Toluene",
-    "100 % Toluene",
-    "100%Toluene",
-    "100% Toluene +",
-    "+ 100% Toluene",
-    "50% Toluene + + 50% Ethanol",
-    "50% Toluene + Ethanol",
-    "Toluene 80 7 13",
-    "\u{200b}",
-  )
-  expect complaint(with_patches(line))
-    == "line 2: expected a recipe, such as 70% White spirit + 30% Ethanol"
-}
-
-test "a patch's percentages are whole, from 1 to 100, and total 100" {
-  word = each("0%", "101%", "50.5%", "50.0%", "-50%", "+50%", "5e1%", "%", "99999999999999999999%")
-  expect complaint(with_patches("50% Toluene + {word} Ethanol"))
-    == "line 2: \"{word}\" isn't a whole percentage from 1% to 100%"
-  percent = each(29, 31, 100)
-  expect complaint(with_patches("100% Toluene\n70% White spirit + {percent}% Ethanol"))
-    == "line 3: the percentages total {70 + percent}, not 100"
-}
-
 test "a patch names solvents that I have, each once" {
   expect complaint(with_patches("100% Toluene\n\n70% White spirit + 30% Xylene"))
     == "line 4: there's no solvent called \"Xylene\""
   expect complaint(with_patches("30% Ethanol + 40% Toluene + 30% ETHANOL"))
     == "line 2: the recipe names \"ETHANOL\" twice"
-}
-
-test "a patch has quotes just where the list would" {
-  name = each(
-    `"Toluene"`,
-    `""`,
-    `"`,
-    `Toluene+0% Ethanol`,
-    `Stock "A"`,
-    `"Stock "A" + ethanol"`,
-    `"Stock ""A"" + ethanol`,
-    `"Stock ""A"" + ethanol" too`,
-  )
-  expect parse(with_patches("100% {name}")) fails :on_line(2, :bad_recipe(:bad_quotes(_)))
-  expect complaint(with_patches("100% {name}")).starts_with("line 2: {name} isn't written as")
 }

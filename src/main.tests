@@ -461,14 +461,6 @@ test "a recipe of three is in the input's order, and its figures are rounded" wi
   })
 }
 
-test "a ready-made mixture's name isn't taken for two ingredients" with scenarios {
-  with_tool(() => {
-    premixed = two_solvents.replace("Harsh", "Ethanol + 10% Water")
-    expect findings("--margin 5 --step 25", premixed)
-      .ends_with("50% Mild + 50% \"Ethanol + 10% Water\"")
-  })
-}
-
 test "the plot has the candidates' marks, and a solvent under one takes its mark" with scenarios {
   with_tool(() => {
     with_neat = two_solvents.replace("Mild 80 20 0", "Mild 70 20 10")
@@ -544,42 +536,6 @@ test "a name may still end in 100" with scenarios {
       "   1     1      20.98  79.60   6.70  13.70  20% Benzine 100 + 70% Solvesso 100 + 10% Ethanol",
       "   2     1      20.90  79.20   6.40  14.40  40% Benzine 100 + 40% Solvesso 100 + 20% Ethanol",
     ]
-  })
-}
-
-test "a right-to-left name is between left-to-right marks, outside any quotes" with scenarios {
-  (spirit, alcohol, ethanol) = ("טרפנטין", "كحول", "אתנול")
-  with_tool(() => {
-    options = "--margin 5 --top 3 --batch 5"
-    input = portrait_with("70% \u{200e}White spirit\u{200e} + 30% \u{200e}Ethanol\u{200e}")
-    renamed = input
-      .replace("White spirit", spirit)
-      .replace("Isopropanol", "{alcohol} \"IPA\"")
-      .replace("Ethanol", ethanol)
-    (start, some(rest)) = report_of(options, renamed)
-        .replace("\u{200e}", "~")
-        .cut_text("Patches already made:\n")
-      else panic("there's a patch")
-    expect start.contains("6.00  {spirit}\n") and start.contains("41.00  {alcohol} \"IPA\"\n")
-    expect not start.contains("~")
-    expect rest.starts_with("""
-      Mark  Clearance  Disp.  Polar  Hydr.  Verdict    By volume
-         a      17.49  73.80   8.20  18.00  qualifies  70% ~{spirit}~ + 30% ~{ethanol}~
-
-      """)
-    expect rest.ends_with("""
-      Rank  Mark  Clearance  Disp.  Polar  Hydr.  By volume
-         1     1      20.71  79.20   6.80  14.00  80% ~{spirit}~ + 20% ~{ethanol}~
-         2     1      20.58  79.20   7.10  13.70  70% ~{spirit}~ + 10% Toluene + 20% ~"{alcohol} ""IPA""\"~
-         3     1      20.48  79.10   7.20  13.70  30% ~{spirit}~ + 60% Toluene + 10% ~"{alcohol} ""IPA""\"~
-
-      To mix 5 ml of each:
-      Rank  Measure out
-         1  4.0 ml ~{spirit}~ + 1.0 ml ~{ethanol}~
-         2  3.5 ml ~{spirit}~ + 0.5 ml Toluene + 1.0 ml ~"{alcohol} ""IPA""\"~
-         3  1.5 ml ~{spirit}~ + 3.0 ml Toluene + 0.5 ml ~"{alcohol} ""IPA""\"~
-
-      """)
   })
 }
 

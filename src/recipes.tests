@@ -1,10 +1,64 @@
+// How recipes are written and read, that they paste back, and that their figures stay in place.
 import unicode
-import ./helpers { shares }
-import ./input
+import server/scenarios
 import ./blends { Plan }
+import ./command { findings, portrait_with, report_of, two_solvents }
+import ./helpers { shares }
+import ./input { complaint, regions, with_patches }
 import ./ladder { Ladder }
+import ./main { with_tool }
 import ./printed { read_ingredients, read_rows }
 import ./report { render }
+
+test "a patch that isn't a recipe is refused" {
+  line = each(
+    "Toluene",
+    "100%",
+    "100 Toluene",
+    "100 % Toluene",
+    "100%Toluene",
+    "100% Toluene +",
+    "+ 100% Toluene",
+    "50% Toluene + + 50% Ethanol",
+    "50% Toluene + Ethanol",
+    "Toluene 80 7 13",
+    "\u{200b}",
+  )
+  expect complaint(with_patches(line))
+    == "line 2: expected a recipe, such as 70% White spirit + 30% Ethanol"
+}
+
+test "a patch's percentages are whole, from 1 to 100, and total 100" {
+  word = each("0%", "101%", "50.5%", "50.0%", "-50%", "+50%", "5e1%", "%", "99999999999999999999%")
+  expect complaint(with_patches("50% Toluene + {word} Ethanol"))
+    == "line 2: \"{word}\" isn't a whole percentage from 1% to 100%"
+  percent = each(29, 31, 100)
+  expect complaint(with_patches("100% Toluene\n70% White spirit + {percent}% Ethanol"))
+    == "line 3: the percentages total {70 + percent}, not 100"
+}
+
+test "a patch has quotes just where the list would" {
+  name = each(
+    `"Toluene"`,
+    `""`,
+    `"`,
+    `Toluene+0% Ethanol`,
+    `Stock "A"`,
+    `"Stock "A" + ethanol"`,
+    `"Stock ""A"" + ethanol`,
+    `"Stock ""A"" + ethanol" too`,
+  )
+  expect input.parse(with_patches("100% {name}")) fails :on_line(2, :bad_recipe(:bad_quotes(_)))
+  expect complaint(with_patches("100% {name}")).starts_with("line 2: {name} isn't written as")
+}
+
+test "a ready-made mixture's name isn't taken for two ingredients" with scenarios {
+  with_tool(() => {
+    premixed = two_solvents.replace("Harsh", "Ethanol + 10% Water")
+    expect findings("--margin 5 --step 25", premixed)
+      .ends_with("50% Mild + 50% \"Ethanol + 10% Water\"")
+  })
+}
 
 // Pieces of names, most of which are also pieces of a recipe.
 table Piece | text: Str {
@@ -30,7 +84,7 @@ test "a recipe reads as its own ingredients, whatever they're called" (pieces: [
 // Every blend of these solvents qualifies.
 fn input_with(names: [Text]) -> Text {
   shelf = names.map(name => "{name} 80 10 10\n").join("")
-  "[varnish]\n100 0 0\n50 50 0\n50 0 50\n[paint]\n0 100 0\n20 80 0\n0 80 20\n[solvents]\n{shelf}"
+  "{regions}[solvents]\n{shelf}"
 }
 
 // A middle that differs keeps names distinct, and leaves both of their ends to the drawn parts.
@@ -109,6 +163,42 @@ test "the list pastes back as the same mixtures, whatever the names" (
   like_recipes =
     List.filled_by(3, n => name_around("No.{n}", pieces[n].map(piece => Text(piece.text))))
   _ = check_list_pastes_back(like_recipes, 10)
+}
+
+test "a right-to-left name is between left-to-right marks, outside any quotes" with scenarios {
+  (spirit, alcohol, ethanol) = ("טרפנטין", "كحول", "אתנול")
+  with_tool(() => {
+    options = "--margin 5 --top 3 --batch 5"
+    input = portrait_with("70% \u{200e}White spirit\u{200e} + 30% \u{200e}Ethanol\u{200e}")
+    renamed = input
+      .replace("White spirit", spirit)
+      .replace("Isopropanol", "{alcohol} \"IPA\"")
+      .replace("Ethanol", ethanol)
+    (start, some(rest)) = report_of(options, renamed)
+        .replace("\u{200e}", "~")
+        .cut_text("Patches already made:\n")
+      else panic("there's a patch")
+    expect start.contains("6.00  {spirit}\n") and start.contains("41.00  {alcohol} \"IPA\"\n")
+    expect not start.contains("~")
+    expect rest.starts_with("""
+      Mark  Clearance  Disp.  Polar  Hydr.  Verdict    By volume
+         a      17.49  73.80   8.20  18.00  qualifies  70% ~{spirit}~ + 30% ~{ethanol}~
+
+      """)
+    expect rest.ends_with("""
+      Rank  Mark  Clearance  Disp.  Polar  Hydr.  By volume
+         1     1      20.71  79.20   6.80  14.00  80% ~{spirit}~ + 20% ~{ethanol}~
+         2     1      20.58  79.20   7.10  13.70  70% ~{spirit}~ + 10% Toluene + 20% ~"{alcohol} ""IPA""\"~
+         3     1      20.48  79.10   7.20  13.70  30% ~{spirit}~ + 60% Toluene + 10% ~"{alcohol} ""IPA""\"~
+
+      To mix 5 ml of each:
+      Rank  Measure out
+         1  4.0 ml ~{spirit}~ + 1.0 ml ~{ethanol}~
+         2  3.5 ml ~{spirit}~ + 0.5 ml Toluene + 1.0 ml ~"{alcohol} ""IPA""\"~
+         3  1.5 ml ~{spirit}~ + 3.0 ml Toluene + 0.5 ml ~"{alcohol} ""IPA""\"~
+
+      """)
+  })
 }
 
 type Direction = left_to_right | right_to_left | neither
