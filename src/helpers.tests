@@ -2,7 +2,7 @@
 // with the program.
 import ./blends { Blend, Part, Solvent }
 import ./region { Region }
-import ./teas { Figure, Point, Share, Shares }
+import ./teas { Figure, Length, Point, Share, Shares }
 
 // The dispersion share is whatever is left.
 pub fn shares(polar: Share, hydrogen: Share) -> Shares {
@@ -156,3 +156,11 @@ pub fn average(recipe: [Int], solvents: [Solvent]) -> Point {
 }
 
 pub type SmallLimit = Int where 1 <= it <= 40
+
+// A larger margin would often leave nothing to list, and a larger spacing only a row or two.
+pub type SmallMargin = Length where it <= 12
+pub type SmallSpacing = Length where it <= 12
+
+// Distances between blends of Coarse solvents are often whole, so these are often met exactly.
+pub type WholeMargin = Int where 0 <= it <= 12
+pub type WholeSpacing = Int where 0 <= it <= 12

@@ -1,6 +1,6 @@
 import ./helpers {
-  Coarse, SmallLimit, all_recipes, at, average, is_enclosed, length_of, measure_between,
-  measure_to_outline, outline, recipe_of, shares, untangled,
+  Coarse, SmallLimit, WholeMargin, WholeSpacing, all_recipes, at, average, is_enclosed, length_of,
+  measure_between, measure_to_outline, outline, recipe_of, shares, untangled,
 }
 import ./teas { Shares }
 
@@ -85,13 +85,11 @@ test "the margin isn't relaxed when nothing qualifies" {
   expect ladder == Ladder { candidates: [], tally: Tally { within_margin: 1 } }
 }
 
-type SmallMargin = Int where 0 <= it <= 12
-
 test "the ladder is the best of what the paper model accepts" (
   figures: [Coarse; 4],
   varnish: [Coarse; 4],
   paint: [Coarse; 3],
-  margin: SmallMargin,
+  margin: WholeMargin,
   limit: SmallLimit,
 ) {
   study = Study {
@@ -188,11 +186,11 @@ type CoarseStep = blends.Step where it >= 10
 test "the ladder is the top of a plain search's, ties and counts included" (
   figures: SmallShelf,
   paint: [Coarse; 3],
-  margin: SmallMargin,
+  margin: WholeMargin,
   step: CoarseStep,
   max_ingredients: blends.IngredientCount,
   limit: SmallLimit,
-  spacing: SmallMargin,
+  spacing: WholeSpacing,
 ) {
   study = Study {
     solvents: figures.map(each => Solvent { name: "any", shares: each.shares() }),
@@ -245,8 +243,8 @@ test "patches keep their neighbors off the list, as in a plain search" (
   figures: [Coarse; 4],
   paint: [Coarse; 3],
   choices: FewPatches,
-  margin: SmallMargin,
-  spacing: SmallMargin?,
+  margin: WholeMargin,
+  spacing: WholeSpacing?,
   limit: SmallLimit,
 ) {
   recipes = all_recipes(4, 10, 4)

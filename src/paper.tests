@@ -3,8 +3,8 @@ import server/scenarios
 import ./blends { IngredientCount, Solvent, Step }
 import ./command { findings, report_of }
 import ./helpers {
-  Cuts, SmallLimit, all_recipes, at, average, is_enclosed, measure_between, measure_to_outline,
-  untangled,
+  Cuts, SmallLimit, SmallMargin, SmallSpacing, all_recipes, at, average, is_enclosed,
+  measure_between, measure_to_outline, untangled,
 }
 import ./ladder { Limit }
 import ./main { with_tool }
@@ -61,8 +61,6 @@ fn Paper.check(self, step: Step, ingredients: IngredientCount, top: Limit) {
     }
   }
 }
-
-type SmallMargin = Length where it <= 12
 
 // The generated values that make a Paper.
 data Drawn { figures: [Cuts; 4], varnish: [Cuts; 3], paint: [Cuts; 2], margin: SmallMargin }
@@ -131,7 +129,7 @@ fn Paper.written(self, recipe: [Int]) -> Text {
 test "each printed patch is judged as on paper, and the printed list keeps its distance" (
   drawn: Drawn,
   choices: [Size; 3],
-  spacing: SmallMargin,
+  spacing: SmallSpacing,
 ) with scenarios {
   paper = drawn.paper()
   recipes = all_recipes(4, 10, 4)

@@ -136,7 +136,9 @@ test "an outline shades the cells that it passes through, and no others" (corner
   check_outline_cells(untangled(corners.map(corner => corner.point())))
 }
 
-type SmallMargin = Length where it <= 20
+// This may be many cells wide, and still leaves some of the triangle clear.
+type ShadedMargin = Length where it <= 20
+
 type Offset = teas.Share where it < 2
 
 // The varnish is the whole triangle, so each cell says only how it stands to the paint.
@@ -166,7 +168,7 @@ fn check_margin_cells(paint: Region, margin: Length, offset: Offset) {
 
 test "a cell is drawn as clear only if all of it is, and as margin only if it's near" (
   corners: [Cuts; 3],
-  margin: SmallMargin,
+  margin: ShadedMargin,
   offset: Offset,
 ) {
   check_margin_cells(untangled(corners.map(corner => corner.point())), margin, offset)
