@@ -30,6 +30,31 @@ pub fn on_paper(point: Point) -> Spot {
   Spot { x: dispersion + polar / 2.0, y: polar * F64(3).sqrt() / 2.0 }
 }
 
+// Whether a character of the drawing is the one for this point. The triangle's base is on line 30,
+// and runs from column 5 to column 75.
+pub fn is_drawn_at(point: Point, line: Int, column: Int) -> Bool {
+  max_lines_off = 0.501  // Half a line, and a little because the height below is rounded.
+  max_columns_off = 1.1  // Half a column, and up to 0.6 more to stay inside a sloping side.
+  spot = on_paper(point)
+  (F64(column - 5) - spot.x * 0.7).abs() <= max_columns_off
+    and (F64(30 - line) - spot.y / 86.6025 * 30.0).abs() <= max_lines_off
+}
+
+// How far off the model may be in a distance to an edge, or a place on paper. Most of that is for
+// `measure_to_segment`, whose search stops within 5e-11.
+pub const float_error = 0.000_000_001
+
+// The same for `measure_between`. It has to be finer, since two points can be as little as 5e-11
+// more than a spacing apart.
+pub const spacing_error = 0.000_000_000_001
+
+// Figures are shown to two decimal places.
+pub const hundredth = 0.01
+
+pub fn rounds_down_to(measured: F64, shown: F64) -> Bool {
+  -float_error < measured - shown < hundredth + float_error
+}
+
 pub fn measure_between(a: Point, b: Point) -> F64 {
   (from, to) = (on_paper(a), on_paper(b))
   (to.x - from.x).hypot(to.y - from.y)
@@ -101,7 +126,7 @@ pub fn measure_to_outline(point: Point, corners: [Point]) -> F64 {
 
 // Seen from inside, a walk round the outline makes a full turn.
 pub fn is_enclosed(point: Point, corners: [Point]) -> Bool {
-  if measure_to_outline(point, corners) < 0.000_000_001 { return true }
+  if measure_to_outline(point, corners) < float_error { return true }
   from = on_paper(point)
   var angle = 0.0
   for index, corner in corners {
@@ -112,7 +137,7 @@ pub fn is_enclosed(point: Point, corners: [Point]) -> Bool {
     angle += cross.atan2(dot)
   }
 
-  angle.abs() > 3.0
+  angle.abs() > 3.0  // It's near either 0 or 2 pi.
 }
 
 // Every way to share 100% among the solvents in steps, as one percentage for each solvent.

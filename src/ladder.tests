@@ -1,6 +1,7 @@
 import ./helpers {
-  Coarse, SmallLimit, WholeMargin, WholeSpacing, all_recipes, at, average, is_enclosed, length_of,
-  measure_between, measure_to_outline, outline, recipe_of, shares, untangled,
+  Coarse, SmallLimit, WholeMargin, WholeSpacing, all_recipes, at, average, float_error, is_enclosed,
+  length_of, measure_between, measure_to_outline, outline, recipe_of, shares, spacing_error,
+  untangled,
 }
 import ./teas { Shares }
 
@@ -103,7 +104,7 @@ test "the ladder is the best of what the paper model accepts" (
   for recipe in recipes {
     point = average(recipe, study.solvents)
     clearance = measure_to_outline(point, study.paint.corners)
-    is_safe = not is_enclosed(point, study.paint.corners) and clearance > F64(margin) + 0.000_000_1
+    is_safe = not is_enclosed(point, study.paint.corners) and clearance > F64(margin) + float_error
     if is_safe and is_enclosed(point, study.varnish.corners) { clearances.push(clearance) }
   }
 
@@ -113,7 +114,7 @@ test "the ladder is the best of what the paper model accepts" (
   expect ladder.candidates.size == min(clearances.size, limit)
   for rank, candidate in ladder.candidates {
     expect candidate.point == average(recipe_of(candidate.blend, 4), study.solvents)
-    expect (length_of(candidate.clearance) - clearances[rank]).abs() < 0.000_001
+    expect (length_of(candidate.clearance) - clearances[rank]).abs() < float_error
   }
 }
 
@@ -139,7 +140,7 @@ fn spaced_out(
   var listed = List<(List<Int>, Distance)>()
   for entry in ranked {
     point = average(entry.0, study.solvents)
-    if places.all(place => measure_between(place, point) > F64(spacing) + 0.000_000_000_001) {
+    if places.all(place => measure_between(place, point) > F64(spacing) + spacing_error) {
       places.push(point)
       listed.push(entry)
     }

@@ -3,8 +3,8 @@ import server/scenarios
 import ./blends { IngredientCount, Solvent, Step }
 import ./command { findings, report_of }
 import ./helpers {
-  Cuts, SmallLimit, SmallMargin, SmallSpacing, all_recipes, at, average, is_enclosed,
-  measure_between, measure_to_outline, untangled,
+  Cuts, SmallLimit, SmallMargin, SmallSpacing, all_recipes, at, average, float_error, hundredth,
+  is_enclosed, measure_between, measure_to_outline, rounds_down_to, spacing_error, untangled,
 }
 import ./ladder { Limit }
 import ./main { with_tool }
@@ -13,8 +13,6 @@ import ./teas { Length, Point }
 
 // What a conservator could work out with a ruler, from the input alone.
 data Paper { solvents: List<Solvent>, varnish: List<Point>, paint: List<Point>, margin: Length }
-
-const float_error = 0.000_000_001
 
 fn Paper.input(self) -> Text {
   solvents = @solvents.map(each => {
@@ -52,12 +50,12 @@ fn Paper.check(self, step: Step, ingredients: IngredientCount, top: Limit) {
     expect row.cell("Rank") == "{index + 1}" and recipes.has(listed)
     clearance = @clearance(listed) else panic("{listed} is listed, but doesn't qualify")
     expect (clearance - best[index]).abs() < float_error
-    expect -float_error < clearance - row.figure("Clearance") < 0.01 + float_error
+    expect rounds_down_to(clearance, row.figure("Clearance"))
 
     point = average(listed, @solvents)
     shares = [("Disp.", point.dispersion), ("Polar", point.polar), ("Hydr.", point.hydrogen)]
     for (heading, ticks) in shares {
-      expect (row.figure(heading) - F64(ticks) / 10_000.0).abs() < 0.005 + float_error
+      expect (row.figure(heading) - F64(ticks) / 10_000.0).abs() < hundredth / 2.0 + float_error
     }
   }
 }
@@ -114,9 +112,7 @@ fn Paper.check_patch_row(self, row: Row, recipe: [Int]) {
   if is_enclosed(point, @paint) {
     expect row.cell("Clearance") == "-"
   } else {
-    expect -float_error
-      < measure_to_outline(point, @paint) - row.figure("Clearance")
-      < 0.01 + float_error
+    expect rounds_down_to(measure_to_outline(point, @paint), row.figure("Clearance"))
   }
 }
 
@@ -142,7 +138,7 @@ test "each printed patch is judged as on paper, and the printed list keeps its d
     for index, row in patch_rows { paper.check_patch_row(row, patches[index]) }
 
     var places = patches.map(patch => average(patch, paper.solvents))
-    reach = F64(spacing) + 0.000_000_000_001
+    reach = F64(spacing) + spacing_error
     for row in read_rows(report, :candidates) {
       listed = row.recipe(paper.solvents)
       point = average(listed, paper.solvents)

@@ -1,4 +1,4 @@
-import ./helpers { Cuts, Spot, at, on_paper, outline, untangled }
+import ./helpers { Cuts, Spot, at, float_error, is_drawn_at, on_paper, outline, untangled }
 
 fn plot_with_paint(paint: Region, margin: Length) -> Plot {
   Plot(Study { solvents: [], varnish: outline([(0, 0), (50, 0), (0, 50)]), paint }, margin)
@@ -86,9 +86,7 @@ test "every point is drawn, within a cell of where it is on paper" (cuts: Cuts) 
   lines = drawing.lines()
   line = lines.find_where(each => each.has('*')) else panic("the mark is missing")
   column = lines[line].find('*') else panic("it was just found")
-  spot = on_paper(cuts.point())
-  expect (F64(column - 5) - spot.x * 0.7).abs() <= 1.1
-  expect (F64(30 - line) - spot.y / 86.6025 * 30.0).abs() <= 0.501
+  expect is_drawn_at(cuts.point(), line, column)
 }
 
 // Whether the segment enters the cell's rectangle on paper, when that's grown on each side by
@@ -120,7 +118,7 @@ fn check_outline_cells(region: Region) {
   for row in 0..=height {
     for column in first_column(row)..=last_column(row) {
       cell = Cell { row, column }
-      slack = if cells.has(cell) { 0.000_000_001 } else { -0.000_000_001 }
+      slack = if cells.has(cell) { float_error } else { -float_error }
       expect cells.has(cell) == edges.any(((start, end)) => enters_cell(start, end, cell, slack))
     }
   }
@@ -141,6 +139,11 @@ type ShadedMargin = Length where it <= 20
 
 type Offset = teas.Share where it < 2
 
+// From a cell's center to its corners. One at the end of a row also stands for a column beyond it,
+// and its center may have been moved onto the triangle's side.
+const cell_reach = 1.62
+const end_cell_reach = 3.2
+
 // The varnish is the whole triangle, so each cell says only how it stands to the paint.
 fn check_margin_cells(paint: Region, margin: Length, offset: Offset) {
   study = Study { solvents: [], varnish: outline([(0, 0), (100, 0), (0, 100)]), paint }
@@ -157,12 +160,11 @@ fn check_margin_cells(paint: Region, margin: Length, offset: Offset) {
     }
   }
 
-  // A cell's corners are 1.62 from its center, though one at the end of a row reaches farther.
   for cell, shade in plot.shades {
     if shade is not :margin { continue }
     is_end = cell.column == first_column(cell.row) or cell.column == last_column(cell.row)
     clearance = helpers.length_of(paint.distance_to_outline(center_of(cell)))
-    expect clearance <= F64(margin) + if is_end { 3.2 } else { 1.62 }
+    expect clearance <= F64(margin) + if is_end { end_cell_reach } else { cell_reach }
   }
 }
 

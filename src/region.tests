@@ -1,5 +1,5 @@
 import ./helpers {
-  Coarse, Cuts, at, is_enclosed, length_of, measure_to_outline, outline, untangled,
+  Coarse, Cuts, at, float_error, is_enclosed, length_of, measure_to_outline, outline, untangled,
 }
 
 // The notch is between 20 and 30 polar, above 20 hydrogen.
@@ -43,7 +43,7 @@ fn check_against_paper(region: Region, point: Point) {
   expect region.contains(point) == is_enclosed(point, region.corners)
   expect Region.new(region.corners.reversed()).contains(point) == region.contains(point)
   measured = measure_to_outline(point, region.corners)
-  expect (length_of(region.distance_to_outline(point)) - measured).abs() < 0.000001
+  expect (length_of(region.distance_to_outline(point)) - measured).abs() < float_error
 }
 
 test "regions match the paper model" (corners: [Cuts; 6], point: Cuts) {

@@ -1,4 +1,4 @@
-import ./helpers { Cuts, at, on_paper, outline, shares }
+import ./helpers { Cuts, at, is_drawn_at, outline, shares }
 import ./printed { Table, read_rows }
 import ./teas { Figure, Shares }
 
@@ -22,13 +22,11 @@ fn check_marks_are_drawn(report: Str) {
   lines = report.lines()
   for row in read_rows(report, :solvents) + read_rows(report, :candidates) {
     mark = row.cell("Mark")[0]
-    spot = on_paper(at(read_share(row.cell("Polar")), read_share(row.cell("Hydr."))))
+    point = at(read_share(row.cell("Polar")), read_share(row.cell("Hydr.")))
     var is_drawn = false
     for line in 0..=30 {
       for column, symbol in lines[line].bytes {
-        is_near = (F64(column - 5) - spot.x * 0.7).abs() <= 1.1
-          and (F64(30 - line) - spot.y / 86.6025 * 30.0).abs() <= 0.501
-        if symbol == mark and is_near { is_drawn = true }
+        if symbol == mark and is_drawn_at(point, line, column) { is_drawn = true }
       }
     }
 

@@ -1,4 +1,4 @@
-import ./helpers { Cuts, at, measure_between }
+import ./helpers { Cuts, at, measure_between, spacing_error }
 
 fn taken_at(places: [Point], spacing: Length) -> Taken {
   var taken = Taken(spacing)
@@ -32,5 +32,5 @@ test "a point is near just when a ruler finds a place within the spacing" (
 ) {
   points = places.map(place => place.point())
   expect taken_at(points, spacing).is_near(from.point())
-    == points.any(point => measure_between(point, from.point()) <= F64(spacing) + 0.000_000_000_001)
+    == points.any(point => measure_between(point, from.point()) <= F64(spacing) + spacing_error)
 }

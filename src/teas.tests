@@ -1,4 +1,4 @@
-import ./helpers { Cuts, at, length_of, measure_to_segment, on_paper }
+import ./helpers { Cuts, at, float_error, length_of, measure_to_segment, on_paper, rounds_down_to }
 
 test "each side of the triangle is 100 long, and its height is 86.60" {
   corners = [at(0, 0), at(100, 0), at(0, 100)]
@@ -27,6 +27,6 @@ test "distances match a ruler on paper" (from: Cuts, start: Cuts, end: Cuts) {
   edge = Edge { start: start.point(), end: end.point() }
   distance = edge.distance_to(from.point())
   measured = measure_to_segment(on_paper(from.point()), on_paper(edge.start), on_paper(edge.end))
-  expect (length_of(distance) - measured).abs() < 0.000001
-  expect -0.000001 < measured - F64(distance.rounded_down()) < 0.010001
+  expect (length_of(distance) - measured).abs() < float_error
+  expect rounds_down_to(measured, F64(distance.rounded_down()))
 }
