@@ -32,6 +32,6 @@ test "every blend is tried once, and simpler ones come first" {
   check_plan(each(0..=5), Plan { step: each(10, 20, 25, 50, 100), max_ingredients: each(1, 2, 3) })
 }
 
-test "so is every blend in the finer steps" {
+test "in the finer steps, every blend is tried once, and simpler ones come first" {
   check_plan(3, Plan { step: each(1, 2, 4, 5), max_ingredients: 3 })
 }

@@ -205,13 +205,13 @@ test "the ladder is the top of a plain search's, ties and counts included" (
 }
 
 // Clearances here fall on a few lines, so hundreds of blends tie across each trimming of the list.
-test "so it is in the finer steps" {
+test "in the finer steps, the ladder is the top of a plain search's" {
   study = study_of([shares(20, 48), shares(20, 0), shares(20, 24)])
   check_against_plain_search(study, 5, Plan { step: each(1, 2, 4, 5), max_ingredients: 3 }, 60)
 }
 
 // Many of these blends differ in clearance by less than the hundredth that's shown.
-test "and with a spacing, where clearances tie or nearly do" {
+test "a spaced ladder matches a plain search's, where clearances tie or nearly do" {
   study = study_of([shares(12, 20), shares(28, each(12, 12.03)), shares(20, each(16, 16.02, 30))])
   plan = Plan { step: 2, max_ingredients: 3 }
   check_against_plain_search(study, 5, plan, 60, each(0, 0.16, 4))

@@ -81,7 +81,7 @@ test "each printed row is true of its printed recipe, and no better one is left 
   with_tool(() => paper.check(20, ingredients, top))
 }
 
-test "so it is for every row of a long list, between two concave regions" with scenarios {
+test "each row of a long list is true of its recipe, between two concave regions" with scenarios {
   paper = Paper {
     solvents: [
       Solvent { name: "White spirit", shares: helpers.shares(4.07, 6.01) },

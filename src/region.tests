@@ -146,7 +146,11 @@ test "every small outline is accepted or refused as the model says" {
 }
 
 // Long lists are nearly always tangled, so this also moves one corner of an outline that isn't.
-test "so is a larger one" (corners: List<Coarse>, fine: [Cuts; 5], moved: Coarse) {
+test "a larger outline is accepted or refused as the model says" (
+  corners: List<Coarse>,
+  fine: [Cuts; 5],
+  moved: Coarse,
+) {
   _ = check_outline(corners.map(corner => corner.point()))
   _ = check_outline(fine.map(corner => corner.point()))
   accepted = untangled(corners.first_items(10).map(corner => corner.point())).corners
