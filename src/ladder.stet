@@ -17,44 +17,62 @@ pub data Study {
     every part in patch.parts { part.solvent < solvents.size }
   }
 
-pub type Verdict = outside_varnish | in_paint | within_margin | qualifies(clearance: Distance)
+pub type Verdict =
+  | outside_varnish(clearance: Distance?)  // It's only measured if the paint was asked first.
+  | in_paint
+  | in_margin(clearance: Distance)
+  | qualifies(clearance: Distance)
 
+pub fn Verdict.clearance(self) -> Distance? {
+  match self {
+    :outside_varnish(clearance) => clearance
+    :in_paint => none
+    :in_margin(clearance) | :qualifies(clearance) => clearance
+  }
+}
+
+// Asks the varnish first, since a blend that misses it is no use, and needn't be measured.
 pub fn Study.judge(self, point: Point, margin: Length) -> Verdict {
   claim never panics
-  claim (result is :outside_varnish) == is_outside(point, @varnish)
+  claim (result is :outside_varnish(_)) == is_outside(point, @varnish)
   claim (result is :in_paint) == (is_inside(point, @varnish) and is_inside(point, @paint))
-  claim if result is :within_margin { not is_beyond(point, @paint, margin) }
+  claim if result is :in_margin(_) { not is_beyond(point, @paint, margin) }
   claim if result is :qualifies(clearance) {
     is_beyond(point, @paint, margin) and is_clearance(point, @paint, clearance)
   }
 
-  if not @varnish.contains(point) { return :outside_varnish }
-  if @paint.contains(point) { return :in_paint }
-  clearance = @paint.distance_to_outline(point)
-  proof clearance_decides(point, @paint, clearance, margin)
-  if clearance.exceeds(Distance.of(margin)) { :qualifies(clearance) } else { :within_margin }
+  if not @varnish.contains(point) { return :outside_varnish(none) }
+  judge_by_paint(point, @paint, margin)
 }
 
-pub type PatchVerdict = in_paint | in_margin | outside_varnish | qualifies
-
-// A patch is on the painting already, so danger to the paint counts even outside the varnish.
-pub fn Study.judge_patch(self, point: Point, margin: Length) -> PatchVerdict {
+// Asks the paint first. A patch is on the painting already, so danger to the paint counts even
+// outside the varnish.
+pub fn Study.judge_patch(self, point: Point, margin: Length) -> Verdict {
   claim (result is :in_paint) == is_inside(point, @paint)
-  claim (result is :in_margin)
+  claim (result is :in_margin(_))
     == (is_outside(point, @paint) and not is_beyond(point, @paint, margin))
-  claim if result is :outside_varnish { is_outside(point, @varnish) }
-  claim (result is :qualifies) == (@judge(point, margin) is :qualifies(_))
+  claim if result is :outside_varnish(_) { is_outside(point, @varnish) }
+  claim (result is :qualifies(_)) == (@judge(point, margin) is :qualifies(_))
+  claim (result.clearance() is none) == is_inside(point, @paint)
+  claim if result.clearance() is some(clearance) { is_clearance(point, @paint, clearance) }
 
   // A patch that could harm the paint is always flagged.
-  claim if result is :outside_varnish | :qualifies { spares(point, @paint, margin) } by {
+  claim if result is :outside_varnish(_) | :qualifies(_) { spares(point, @paint, margin) } by {
     outline_shields(point, @paint, margin)
   }
 
-  if @paint.contains(point) { return :in_paint }
-  clearance = @paint.distance_to_outline(point)
-  proof clearance_decides(point, @paint, clearance, margin)
-  if not clearance.exceeds(Distance.of(margin)) { return :in_margin }
-  if @varnish.contains(point) { :qualifies } else { :outside_varnish }
+  match judge_by_paint(point, @paint, margin) {
+    :qualifies(clearance) if not @varnish.contains(point) => :outside_varnish(clearance)
+    verdict => verdict
+  }
+}
+
+// The verdict that a point gets if it's in the varnish.
+fn judge_by_paint(point: Point, paint: Region, margin: Length) -> Verdict {
+  if paint.contains(point) { return :in_paint }
+  clearance = paint.distance_to_outline(point)
+  proof clearance_decides(point, paint, clearance, margin)
+  if clearance.exceeds(Distance.of(margin)) { :qualifies(clearance) } else { :in_margin(clearance) }
 }
 
 // A ruler measures more than the margin from the point to every place on the paint's outline.
@@ -136,17 +154,17 @@ pub spec fn is_crowded_out(
 pub data Tally {
   outside_varnish: Int = 0,
   in_paint: Int = 0,
-  within_margin: Int = 0,
+  in_margin: Int = 0,
   qualified: Int = 0,
 }
 
-pub fn Tally.tried(self) -> Int { @outside_varnish + @in_paint + @within_margin + @qualified }
+pub fn Tally.tried(self) -> Int { @outside_varnish + @in_paint + @in_margin + @qualified }
 
 fn Tally.count(edit self, verdict: Verdict) {
   match verdict {
-    :outside_varnish => @outside_varnish += 1
+    :outside_varnish(_) => @outside_varnish += 1
     :in_paint => @in_paint += 1
-    :within_margin => @within_margin += 1
+    :in_margin(_) => @in_margin += 1
     :qualifies(_) => @qualified += 1
   }
 }

@@ -17,10 +17,10 @@ fn study_of(figures: [Shares]) -> Study {
 
 test "a mixture has to be in the varnish, and clear of the paint by more than the margin" {
   study = study_of([])
-  expect study.judge(at(20, 9.99), 3) == :outside_varnish
+  expect study.judge(at(20, 9.99), 3) == :outside_varnish(none)
   expect study.judge(at(20, 10), 3) is :qualifies(_)
   expect study.judge(at(20, 36.99), 3) is :qualifies(_)
-  expect study.judge(at(20, 37), 3) == :within_margin
+  expect study.judge(at(20, 37), 3) is :in_margin(_)
   expect study.judge(at(20, 49), 3) == :in_paint
 }
 
@@ -32,9 +32,15 @@ test "with no margin, the paint's outline is still refused" {
 test "a patch that endangers the paint is flagged, even outside the varnish" {
   study = study_of([])
   expect study.judge_patch(at(20, each(40, 49, 60)), 3) == :in_paint
-  expect study.judge_patch(each(at(20, 37), at(20, 39.99), at(4, 45)), 3) == :in_margin
-  expect study.judge_patch(each(at(20, 9.99), at(4, 44.99)), 3) == :outside_varnish
-  expect study.judge_patch(at(20, each(10, 36.99)), 3) == :qualifies
+  expect study.judge_patch(each(at(20, 37), at(20, 39.99), at(4, 45)), 3) is :in_margin(_)
+  expect study.judge_patch(each(at(20, 9.99), at(4, 44.99)), 3) is :outside_varnish(_)
+  expect study.judge_patch(at(20, each(10, 36.99)), 3) is :qualifies(_)
+}
+
+test "a patch's verdict has its clearance, unless it's in the paint" {
+  verdicts =
+    [at(20, 40), at(20, 37), at(20, 10), at(20, 5)].map(point => study_of([]).judge_patch(point, 3))
+  expect verdicts.map(verdict => verdict.clearance()?.rounded_down()) == [none, 3, 30, 35]
 }
 
 test "a blend can qualify when neither of its solvents does" {
@@ -42,7 +48,7 @@ test "a blend can qualify when neither of its solvents does" {
   ladder = search(study, 5, Plan { step: 25, max_ingredients: 2 }, 10)
   expect ladder.candidates.map(each => (recipe_of(each.blend, 2), each.clearance.rounded_down()))
     == [([25, 75], 28), ([50, 50], 16)]
-  expect ladder.tally == Tally { outside_varnish: 1, in_paint: 1, within_margin: 1, qualified: 2 }
+  expect ladder.tally == Tally { outside_varnish: 1, in_paint: 1, in_margin: 1, qualified: 2 }
 }
 
 test "ties go to fewer ingredients, and then to the solvent that's listed first" {
@@ -83,7 +89,7 @@ test "a tie between ratios goes to less of the first solvent, and then of the se
 
 test "the margin isn't relaxed when nothing qualifies" {
   ladder = search(study_of([shares(20, 10)]), 30, Plan { step: 10, max_ingredients: 3 }, 10)
-  expect ladder == Ladder { candidates: [], tally: Tally { within_margin: 1 } }
+  expect ladder == Ladder { candidates: [], tally: Tally { in_margin: 1 } }
 }
 
 test "the ladder is the best of what the paper model accepts" (
@@ -174,9 +180,9 @@ fn check_against_plain_search(
     == listed.first_items(limit)
   expect ladder.has_more == (listed.size > limit)
   expect ladder.tally == Tally {
-    outside_varnish: verdicts.count(each => each.1 is :outside_varnish),
+    outside_varnish: verdicts.count(each => each.1 is :outside_varnish(_)),
     in_paint: verdicts.count(each => each.1 is :in_paint),
-    within_margin: verdicts.count(each => each.1 is :within_margin),
+    in_margin: verdicts.count(each => each.1 is :in_margin(_)),
     qualified: best.size,
   }
 }

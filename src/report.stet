@@ -1,7 +1,7 @@
 // What the user reads.
 import unicode
 import ./blends { Blend, Plan, Solvent }
-import ./ladder { Candidate, Ladder, PatchVerdict, Study, Tally }
+import ./ladder { Candidate, Ladder, Study, Tally, Verdict }
 import ./names { as_printed }
 import ./pipette { Batch }
 import ./plot { Plot, Shade }
@@ -77,12 +77,7 @@ fn patch_table(study: Study, margin: Length, edit plot: Plot) -> Text {
     point = patch.position(study.solvents)
     mark = plot.mark(point, Char(patch_symbols.get(index) else '@'))
     verdict = study.judge_patch(point, margin)
-    clearance = if verdict is :in_paint {
-      "-"
-    } else {
-      "{study.paint.distance_to_outline(point).rounded_down()}"
-    }
-
+    clearance = verdict.clearance().map(distance => "{distance.rounded_down()}") else "-"
     rows.push(
       ["{mark}", clearance].list()
         + share_cells(point)
@@ -93,11 +88,11 @@ fn patch_table(study: Study, margin: Length, edit plot: Plot) -> Text {
   format_with_recipes(rows, [:right; 5])
 }
 
-table wording_of(verdict: PatchVerdict) -> Str {
-  :in_paint        => "in paint"
-  :in_margin       => "in margin"
-  :outside_varnish => "outside varnish"
-  :qualifies       => "qualifies"
+table wording_of(verdict: Verdict) -> Str {
+  :in_paint           => "in paint"
+  :in_margin(_)       => "in margin"
+  :outside_varnish(_) => "outside varnish"
+  :qualifies(_)       => "qualifies"
 }
 
 fn summary_of(tally: Tally, margin: Length, plan: Plan) -> Text {
@@ -106,7 +101,7 @@ fn summary_of(tally: Tally, margin: Length, plan: Plan) -> Text {
   counts = [
     (tally.outside_varnish, "outside the varnish region"),
     (tally.in_paint, "in the varnish region, but also in the paint region"),
-    (tally.within_margin, "in the varnish region, but within {short(margin)} of the paint region"),
+    (tally.in_margin, "in the varnish region, but within {short(margin)} of the paint region"),
     (tally.qualified, "in the varnish region, and more than {short(margin)} from the paint region"),
   ]
   rows = counts.map(((count, meaning)) => ["", count.with_commas(), meaning].list())
