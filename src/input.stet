@@ -1,10 +1,10 @@
 // Reads a study from its text. README.md describes the layout.
 import unicode
 import ./blends { Blend, Part, Solvent }
-import ./ladder { Study }
 import ./names { as_it_looks, key_of }
 import ./recipes { Ingredient }
 import ./region { Region }
+import ./study { Study }
 import ./teas { Figure, Point, Share, Shares }
 
 pub type Section = solvents | varnish | paint | patches

@@ -1,97 +1,12 @@
 // Decides which blends are worth a trial patch, and in what order.
-part spaced, proofs/ladder, proofs/search, proofs/bands, proofs/spaced
+part spaced, proofs/search, proofs/bands, proofs/spaced
 
-import ./blends { Blend, Packed, Plan, Solvent, precedes }
+import ./blends { Blend, Packed, Plan, precedes }
+import ./judging { Tally, Verdict, is_beyond, judge, spares }
 import ./region { Region, is_clearance, is_inside, is_outside }
+import ./study { Study }
 import ./taken { Taken }
 import ./teas { Distance, Fraction, Length, Point, are_within, is_farther }
-
-// What the user knows about their solvents and the painting.
-pub data Study {
-  solvents: List<Solvent>,
-  varnish: Region,
-  paint: Region,
-  patches: List<Blend> = [],  // the trial patches that they've already made
-}
-  where every patch in patches {
-    every part in patch.parts { part.solvent < solvents.size }
-  }
-
-pub type Verdict =
-  | outside_varnish(clearance: Distance?)  // It's only measured if the paint was asked first.
-  | in_paint
-  | in_margin(clearance: Distance)
-  | qualifies(clearance: Distance)
-
-pub fn Verdict.clearance(self) -> Distance? {
-  match self {
-    :outside_varnish(clearance) => clearance
-    :in_paint => none
-    :in_margin(clearance) | :qualifies(clearance) => clearance
-  }
-}
-
-// Asks the varnish first, since a blend that misses it is no use, and needn't be measured.
-pub fn Study.judge(self, point: Point, margin: Length) -> Verdict {
-  claim never panics
-  claim (result is :outside_varnish(_)) == is_outside(point, @varnish)
-  claim (result is :in_paint) == (is_inside(point, @varnish) and is_inside(point, @paint))
-  claim if result is :in_margin(_) { not is_beyond(point, @paint, margin) }
-  claim if result is :qualifies(clearance) {
-    is_beyond(point, @paint, margin) and is_clearance(point, @paint, clearance)
-  }
-
-  if not @varnish.contains(point) { return :outside_varnish(none) }
-  judge_by_paint(point, @paint, margin)
-}
-
-// Asks the paint first. A patch is on the painting already, so danger to the paint counts even
-// outside the varnish.
-pub fn Study.judge_patch(self, point: Point, margin: Length) -> Verdict {
-  claim (result is :in_paint) == is_inside(point, @paint)
-  claim (result is :in_margin(_))
-    == (is_outside(point, @paint) and not is_beyond(point, @paint, margin))
-  claim if result is :outside_varnish(_) { is_outside(point, @varnish) }
-  claim (result is :qualifies(_)) == (@judge(point, margin) is :qualifies(_))
-  claim (result.clearance() is none) == is_inside(point, @paint)
-  claim if result.clearance() is some(clearance) { is_clearance(point, @paint, clearance) }
-
-  // A patch that could harm the paint is always flagged.
-  claim if result is :outside_varnish(_) | :qualifies(_) { spares(point, @paint, margin) } by {
-    outline_shields(point, @paint, margin)
-  }
-
-  match judge_by_paint(point, @paint, margin) {
-    :qualifies(clearance) if not @varnish.contains(point) => :outside_varnish(clearance)
-    verdict => verdict
-  }
-}
-
-// The verdict that a point gets if it's in the varnish.
-fn judge_by_paint(point: Point, paint: Region, margin: Length) -> Verdict {
-  if paint.contains(point) { return :in_paint }
-  clearance = paint.distance_to_outline(point)
-  proof clearance_decides(point, paint, clearance, margin)
-  if clearance.exceeds(Distance.of(margin)) { :qualifies(clearance) } else { :in_margin(clearance) }
-}
-
-// A ruler measures more than the margin from the point to every place on the paint's outline.
-pub spec fn is_beyond(point: Point, paint: Region, margin: Length) -> Bool {
-  ticks = margin.units * 100
-  every index in 0..paint.corners.size {
-    every place: Fraction {
-      teas.ruler(point, paint.edge(index), place) > 4 * place.whole * place.whole * ticks * ticks
-    }
-  }
-}
-
-// No point at which the paint dissolves, on its outline or inside it, is within the margin.
-pub spec fn spares(point: Point, paint: Region, margin: Length) -> Bool {
-  ticks = margin.units * 100
-  every other: Point {
-    if is_inside(other, paint) { teas.ruler_between(point, other) > 4 * ticks * ticks }
-  }
-}
 
 pub data Candidate { blend: Blend, point: Point, clearance: Distance }
 
@@ -150,25 +65,6 @@ pub spec fn is_crowded_out(
   }
 }
 
-// How many blends got each verdict.
-pub data Tally {
-  outside_varnish: Int = 0,
-  in_paint: Int = 0,
-  in_margin: Int = 0,
-  qualified: Int = 0,
-}
-
-pub fn Tally.tried(self) -> Int { @outside_varnish + @in_paint + @in_margin + @qualified }
-
-fn Tally.count(edit self, verdict: Verdict) {
-  match verdict {
-    :outside_varnish(_) => @outside_varnish += 1
-    :in_paint => @in_paint += 1
-    :in_margin(_) => @in_margin += 1
-    :qualifies(_) => @qualified += 1
-  }
-}
-
 pub type Limit = Int where it >= 1, "has to be at least 1"
 
 pub data Ladder {
@@ -189,7 +85,7 @@ pub fn search(
   claim every candidate in result.candidates { is_sound(candidate, study, margin) }
   claim every candidate in result.candidates { plan.includes(candidate.blend, study.solvents.size) }
   claim every candidate in result.candidates { spares(candidate.point, study.paint, margin) } by {
-    outline_shields(candidate.point, study.paint, margin)
+    judging.outline_shields(candidate.point, study.paint, margin)
   }
 
   claim has_no_repeats(result.candidates) by {
@@ -260,7 +156,7 @@ fn search_unspaced(study: Study, margin: Length, plan: Plan, limit: Limit) -> La
 
     next = plan.blend_after(blend, study.solvents.size)
     point = blend.position(study.solvents)
-    verdict = study.judge(point, margin)
+    verdict = judge(study, point, margin)
     proof step_tries_one(study, margin, plan, blend, next, point, verdict)
     tally.count(verdict)
     if verdict is :qualifies(clearance) {

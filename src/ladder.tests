@@ -1,47 +1,10 @@
+import ./blends { Solvent }
 import ./helpers {
   Coarse, SmallLimit, WholeMargin, WholeSpacing, all_recipes, at, average, float_error, is_enclosed,
   length_of, measure_between, measure_to_outline, outline, recipe_of, shares, spacing_error,
   untangled,
 }
-import ./teas { Shares }
-
-// The paint's nearest edge is at right angles to the triangle's base, and its ends are far away.
-// So a point at (20, 40 - n) has a clearance of exactly n.
-fn study_of(figures: [Shares]) -> Study {
-  Study {
-    solvents: figures.map(each => Solvent { name: "any", shares: each }),
-    varnish: outline([(10, 10), (30, 10), (30, 50), (10, 50)]),
-    paint: outline([(0, 50), (40, 30), (40, 60), (0, 90)]),
-  }
-}
-
-test "a mixture has to be in the varnish, and clear of the paint by more than the margin" {
-  study = study_of([])
-  expect study.judge(at(20, 9.99), 3) == :outside_varnish(none)
-  expect study.judge(at(20, 10), 3) is :qualifies(_)
-  expect study.judge(at(20, 36.99), 3) is :qualifies(_)
-  expect study.judge(at(20, 37), 3) is :in_margin(_)
-  expect study.judge(at(20, 49), 3) == :in_paint
-}
-
-test "with no margin, the paint's outline is still refused" {
-  expect study_of([]).judge(at(20, 40), 0) == :in_paint
-  expect study_of([]).judge(at(20, 39.99), 0) is :qualifies(_)
-}
-
-test "a patch that endangers the paint is flagged, even outside the varnish" {
-  study = study_of([])
-  expect study.judge_patch(at(20, each(40, 49, 60)), 3) == :in_paint
-  expect study.judge_patch(each(at(20, 37), at(20, 39.99), at(4, 45)), 3) is :in_margin(_)
-  expect study.judge_patch(each(at(20, 9.99), at(4, 44.99)), 3) is :outside_varnish(_)
-  expect study.judge_patch(at(20, each(10, 36.99)), 3) is :qualifies(_)
-}
-
-test "a patch's verdict has its clearance, unless it's in the paint" {
-  verdicts =
-    [at(20, 40), at(20, 37), at(20, 10), at(20, 5)].map(point => study_of([]).judge_patch(point, 3))
-  expect verdicts.map(verdict => verdict.clearance()?.rounded_down()) == [none, 3, 30, 35]
-}
+import ./judging { study_of }
 
 test "a blend can qualify when neither of its solvents does" {
   study = study_of([shares(20, 48), shares(20, 0)])
@@ -166,7 +129,7 @@ fn check_against_plain_search(
   count = study.solvents.size
   verdicts = all_recipes(count, plan.step, plan.max_ingredients)
     .sorted_by(recipe => tie_key(recipe))
-    .map(recipe => (recipe, study.judge(average(recipe, study.solvents), margin)))
+    .map(recipe => (recipe, judge(study, average(recipe, study.solvents), margin)))
   var best = List<(List<Int>, Distance)>()
   for (recipe, verdict) in verdicts {
     if verdict is :qualifies(clearance) { best.push((recipe, clearance)) }

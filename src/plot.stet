@@ -1,7 +1,7 @@
 // Draws the triangle in characters: polar at the top, hydrogen bonding at the bottom left and
 // dispersion at the bottom right.
-import ./ladder { Study }
 import ./region { Region }
+import ./study { Study }
 import ./teas { Length, Point, side }
 
 // A character is about twice as tall as it's wide, so these look equilateral, and fit in 80

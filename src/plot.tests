@@ -1,4 +1,5 @@
 import ./helpers { Cuts, Spot, at, float_error, is_drawn_at, on_paper, outline, untangled }
+import ./judging { judge }
 
 fn plot_with_paint(paint: Region, margin: Length) -> Plot {
   Plot(Study { solvents: [], varnish: outline([(0, 0), (50, 0), (0, 50)]), paint }, margin)
@@ -155,7 +156,7 @@ fn check_margin_cells(paint: Region, margin: Length, offset: Offset) {
     for step in 0..=51 - line {
       point = at(polar, (teas.Figure(2 * step - 2) + offset).clamp(0, 100 - polar))
       if plot.symbol_at(cell_of(point)) == '.' {
-        expect study.judge(point, margin) is :qualifies(_)
+        expect judge(study, point, margin) is :qualifies(_)
       }
     }
   }

@@ -1,12 +1,14 @@
 // What the user reads.
 import unicode
 import ./blends { Blend, Plan, Solvent }
-import ./ladder { Candidate, Ladder, Study, Tally, Verdict }
+import ./judging { Tally, Verdict, judge_patch }
+import ./ladder { Candidate, Ladder }
 import ./names { as_printed }
 import ./pipette { Batch }
 import ./plot { Plot, Shade }
 import ./recipes
 import ./region { Region }
+import ./study { Study }
 import ./teas { Length }
 
 const solvent_symbols = "ABCDEFGHIJKLMNOPQRSTUVWYZ"  // X would look like the paint's shading.
@@ -76,7 +78,7 @@ fn patch_table(study: Study, margin: Length, edit plot: Plot) -> Text {
   for index, patch in study.patches {
     point = patch.position(study.solvents)
     mark = plot.mark(point, Char(patch_symbols.get(index) else '@'))
-    verdict = study.judge_patch(point, margin)
+    verdict = judge_patch(study, point, margin)
     clearance = verdict.clearance().map(distance => "{distance.rounded_down()}") else "-"
     rows.push(
       ["{mark}", clearance].list()

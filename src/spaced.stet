@@ -95,7 +95,7 @@ fn sort_into_bands(study: Study, margin: Length, plan: Plan) -> (List<List<Packe
 
     next = plan.blend_after(blend, study.solvents.size)
     point = blend.position(study.solvents)
-    verdict = study.judge(point, margin)
+    verdict = judge(study, point, margin)
     proof step_tries_one(study, margin, plan, blend, next, point, verdict)
     tally.count(verdict)
     spec before = bands
@@ -140,7 +140,7 @@ fn ranked_in(band: [Packed], study: Study, margin: Length, taken: Taken) -> List
     blend = packed.unpacked()
     point = blend.position(study.solvents)
     if taken.is_near(point) { continue }
-    :qualifies(clearance) = study.judge(point, margin) else panic("a band's blends all qualify")
+    :qualifies(clearance) = judge(study, point, margin) else panic("a band's blends all qualify")
     candidates.push(Candidate { blend, point, clearance })
   }
 

@@ -51,7 +51,7 @@ proof fn step_tries_one(
   }
 
   require blends.is_average(point, blend, study.solvents)
-  require verdict == study.judge(point, margin)
+  require verdict == judge(study, point, margin)
 
   claim every other: Candidate {
     if is_eligible(other, study, margin, plan)

@@ -1,5 +1,5 @@
 // Why comparing one distance with the margin settles it for every place on the outline.
-part of ladder
+part of judging
 
 proof fn clearance_decides(point: Point, paint: Region, clearance: Distance, margin: Length) {
   spec ticks = margin.units * 100
@@ -45,7 +45,7 @@ proof fn compare_at(
   }
 }
 
-proof fn outline_shields(point: Point, paint: Region, margin: Length) {
+pub proof fn outline_shields(point: Point, paint: Region, margin: Length) {
   spec ticks = margin.units * 100
 
   require is_outside(point, paint), is_beyond(point, paint, margin)
