@@ -100,20 +100,20 @@ fn sort_into_bands(study: Study, margin: Length, plan: Plan) -> (List<List<Packe
     tally.count(verdict)
     spec before = bands
     if verdict is :qualifies(clearance) {
-      found = clearance.rounded_down().units
+      own_level = clearance.rounded_down().units
       packed = blend.packed()
-      bands[found].push(packed)
+      bands[own_level].push(packed)
       spec candidate = Candidate { blend, point, clearance }
       prove every level in 0..band_count {
         is_band(bands[level], level, next, study, margin, plan)
       } by {
-        band_takes(before[level], level, found, packed, candidate, next, study, margin, plan)
+        band_takes(before[level], level, own_level, packed, candidate, next, study, margin, plan)
       }
 
       prove every other: Candidate {
         if is_same(candidate, other) { not reaches(other.clearance, band_count) }
       } by {
-        has_one_band(clearance, other.clearance, found, band_count)
+        has_one_band(clearance, other.clearance, own_level, band_count)
       }
     } else {
       prove every level in 0..band_count {

@@ -47,14 +47,18 @@ proof fn higher_is_farther(a: Distance, b: Distance, level: Int) {
 }
 
 // Any fraction for the same distance reaches the same levels.
-proof fn has_one_band(a: Distance, b: Distance, found: Int, level: Int) {
-  require not is_farther(a, b), not is_farther(b, a), is_at_level(a, found), found >= 0, level >= 0
-  claim reaches(b, level) == (level <= found)
+proof fn has_one_band(a: Distance, b: Distance, own_level: Int, level: Int) {
+  require not is_farther(a, b),
+    not is_farther(b, a),
+    is_at_level(a, own_level),
+    own_level >= 0,
+    level >= 0
+  claim reaches(b, level) == (level <= own_level)
 
-  if level <= found {
+  if level <= own_level {
     if not reaches(b, level) { higher_is_farther(a, b, level) }
   } else if reaches(b, level) {
-    spec above = found + 1
+    spec above = own_level + 1
     higher_is_farther(b, a, above)
   }
 }
@@ -83,7 +87,7 @@ proof fn band_stays(
 proof fn band_takes(
   band: [Packed],
   level: Int,
-  found: Int,
+  own_level: Int,
   packed: Packed,
   candidate: Candidate,
   next: Blend?,
@@ -94,7 +98,7 @@ proof fn band_takes(
   require is_band(band, level, candidate.blend, study, margin, plan),
     is_before(candidate.blend, next)
   require plan.includes(candidate.blend, study.solvents.size), packed.unpacked() == candidate.blend
-  require is_at_level(candidate.clearance, found), found >= 0, level >= 0
+  require is_at_level(candidate.clearance, own_level), own_level >= 0, level >= 0
   require every other: Candidate {
     if is_eligible(other, study, margin, plan)
         and is_before(other.blend, next)
@@ -103,12 +107,12 @@ proof fn band_takes(
     }
   }
 
-  claim if level == found { is_band(band + [packed], level, next, study, margin, plan) }
-  claim if level != found { is_band(band, level, next, study, margin, plan) }
+  claim if level == own_level { is_band(band + [packed], level, next, study, margin, plan) }
+  claim if level != own_level { is_band(band, level, next, study, margin, plan) }
 
   prove every other: Candidate {
-    if is_same(candidate, other) { is_at_level(other.clearance, level) == (level == found) }
+    if is_same(candidate, other) { is_at_level(other.clearance, level) == (level == own_level) }
   } by {
-    has_one_band(candidate.clearance, other.clearance, found, level)
+    has_one_band(candidate.clearance, other.clearance, own_level, level)
   }
 }

@@ -1,4 +1,5 @@
-// Why dropping the worst candidates along the way never loses one of the best.
+// What both searches rely on: stepping through a plan misses no blend that qualifies, and each
+// blend has one place in the ranking.
 part of ladder
 
 spec fn is_eligible(candidate: Candidate, study: Study, margin: Length, plan: Plan) -> Bool {
@@ -25,12 +26,6 @@ spec fn has_ties_in_order(candidates: [Candidate]) -> Bool {
       }
     }
   }
-}
-
-// The list has this candidate, or else `limit` better ones.
-spec fn accounts_for(candidates: [Candidate], other: Candidate, limit: Limit) -> Bool {
-  (any listed in candidates { is_same(listed, other) })
-    or candidates.count(listed => outranks(listed, other)) >= limit
 }
 
 // Nothing that qualifies lies between one blend and the next, but that blend itself.
@@ -92,26 +87,6 @@ proof fn clearance_is_least(point: Point, paint: Region, a: Distance, b: Distanc
 proof fn ranks_chain(a: Candidate, b: Candidate, c: Candidate) {
   require outranks(a, b), outranks(b, c) or is_same(b, c)
   claim outranks(a, c)
-}
-
-// If what's cut off was needed to account for a candidate, all that's kept outranks that candidate.
-proof fn top_accounts_for(
-  before: [Candidate],
-  ranked: [Candidate],
-  other: Candidate,
-  limit: Limit,
-) {
-  require is_permutation(ranked, before), is_ranked(ranked), accounts_for(before, other, limit)
-  claim accounts_for(ranked[..min(ranked.size, limit)], other, limit)
-
-  if ranked.size > limit {
-    spec rest = ranked[limit..]
-    if rest.find_where(listed => outranks(listed, other) or is_same(listed, other)) is some(at) {
-      prove every index in 0..limit { outranks(ranked[index], other) } by {
-        ranks_chain(ranked[index], ranked[limit + at], other)
-      }
-    }
-  }
 }
 
 // A recipe has one clearance, so it can't outrank itself.
