@@ -135,3 +135,22 @@ pub fn search(
 fn spacing_in_force(asked: Length?, study: Study) -> Length? {
   if asked is none and not study.patches.is_empty() { 0 } else { asked }
 }
+
+// One step of either search. It counts the blend's verdict, and is none unless it qualifies.
+// It's inline because a call for each blend adds up to 5% to a search's instructions.
+inline fn try_blend(
+  take blend: Blend,
+  study: Study,
+  margin: Length,
+  edit tally: Tally,
+) -> Candidate? {
+  claim tally.qualified == (old tally).qualified + if result is none { 0 } else { 1 }
+  claim is_outcome(result, old blend, study, margin)
+
+  point = blend.position(study.solvents)
+  verdict = judge(study, point, margin)
+  proof verdict_decides(study, margin, blend, point, verdict)
+  tally.count(verdict)
+  :qualifies(clearance) = verdict else return none
+  Candidate { blend, point, clearance }
+}

@@ -94,16 +94,13 @@ fn sort_into_bands(study: Study, margin: Length, plan: Plan) -> (List<List<Packe
     }
 
     next = plan.blend_after(blend, study.solvents.size)
-    point = blend.position(study.solvents)
-    verdict = judge(study, point, margin)
-    proof step_tries_one(study, margin, plan, blend, next, point, verdict)
-    tally.count(verdict)
+    proof step_passes_one(plan, study.solvents.size, blend, next)
     spec before = bands
-    if verdict is :qualifies(clearance) {
-      own_level = clearance.rounded_down().units
-      packed = blend.packed()
+    spec tried = blend
+    if try_blend(blend, study, margin, edit tally) is some(candidate) {
+      own_level = candidate.clearance.rounded_down().units
+      packed = candidate.blend.packed()
       bands[own_level].push(packed)
-      spec candidate = Candidate { blend, point, clearance }
       prove every level in 0..band_count {
         is_band(bands[level], level, next, study, margin, plan)
       } by {
@@ -113,13 +110,13 @@ fn sort_into_bands(study: Study, margin: Length, plan: Plan) -> (List<List<Packe
       prove every other: Candidate {
         if is_same(candidate, other) { not reaches(other.clearance, band_count) }
       } by {
-        has_one_band(clearance, other.clearance, own_level, band_count)
+        has_one_band(candidate.clearance, other.clearance, own_level, band_count)
       }
     } else {
       prove every level in 0..band_count {
         is_band(bands[level], level, next, study, margin, plan)
       } by {
-        band_stays(bands[level], level, blend, next, study, margin, plan)
+        band_stays(bands[level], level, tried, next, study, margin, plan)
       }
     }
   }

@@ -30,12 +30,9 @@ fn search_unspaced(study: Study, margin: Length, plan: Plan, limit: Limit) -> La
     }
 
     next = plan.blend_after(blend, study.solvents.size)
-    point = blend.position(study.solvents)
-    verdict = judge(study, point, margin)
-    proof step_tries_one(study, margin, plan, blend, next, point, verdict)
-    tally.count(verdict)
-    if verdict is :qualifies(clearance) {
-      shortlist(edit candidates, Candidate { blend, point, clearance }, limit)
+    proof step_passes_one(plan, study.solvents.size, blend, next)
+    if try_blend(blend, study, margin, edit tally) is some(candidate) {
+      shortlist(edit candidates, candidate, limit)
     }
   }
 

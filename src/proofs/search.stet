@@ -28,34 +28,51 @@ spec fn has_ties_in_order(candidates: [Candidate]) -> Bool {
   }
 }
 
-// Nothing that qualifies lies between one blend and the next, but that blend itself.
-proof fn step_tries_one(
+// None of the plan's blends lies between one blend and the next, but that blend itself.
+proof fn step_passes_one(plan: Plan, solvent_count: Size, blend: Blend, next: Blend?) {
+  require plan.includes(blend, solvent_count)
+  require every other: Blend {
+    if plan.includes(other, solvent_count) and precedes(blend, other) { not is_before(other, next) }
+  }
+
+  claim every other: Candidate {
+    if plan.includes(other.blend, solvent_count)
+        and is_before(other.blend, next)
+        and not precedes(other.blend, blend) {
+      other.blend == blend
+    }
+  } by {
+    blends.order_is_total(plan, solvent_count, blend, other.blend)
+  }
+}
+
+// This is the blend's candidate, and is none only if the blend doesn't qualify.
+spec fn is_outcome(outcome: Candidate?, blend: Blend, study: Study, margin: Length) -> Bool {
+  (if outcome is some(candidate) {
+    candidate.blend == blend and is_sound(candidate, study, margin)
+  })
+    and every other: Candidate {
+      if other.blend == blend and is_sound(other, study, margin) {
+        outcome is some(candidate) and is_same(candidate, other)
+      }
+    }
+}
+
+proof fn verdict_decides(
   study: Study,
   margin: Length,
-  plan: Plan,
   blend: Blend,
-  next: Blend?,
   point: Point,
   verdict: Verdict,
 ) {
-  require plan.includes(blend, study.solvents.size)
-  require every other: Blend {
-    if plan.includes(other, study.solvents.size) and precedes(blend, other) {
-      not is_before(other, next)
-    }
-  }
-
   require blends.is_average(point, blend, study.solvents)
   require verdict == judge(study, point, margin)
 
   claim every other: Candidate {
-    if is_eligible(other, study, margin, plan)
-        and is_before(other.blend, next)
-        and not precedes(other.blend, blend) {
+    if other.blend == blend and is_sound(other, study, margin) {
       verdict is :qualifies(clearance) and is_same(Candidate { blend, point, clearance }, other)
     }
   } by {
-    blends.order_is_total(plan, study.solvents.size, blend, other.blend)
     prove other.point == point
     if verdict is :qualifies(clearance) {
       clearance_is_least(point, study.paint, clearance, other.clearance)
