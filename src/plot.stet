@@ -54,10 +54,13 @@ pub fn Plot.new(study: Study, margin: Length) -> Plot {
   Plot { shades, marks: Map() }
 }
 
-// Marks the point's cell unless it has a mark already. Returns the mark that's drawn there.
-pub fn Plot.mark(edit self, point: Point, symbol: Char) -> Char {
-  @marks.get_or_insert(cell_of(point), symbol)
+// Marks the point's cell unless it has a mark already.
+pub fn Plot.mark(edit self, point: Point, symbol: Char) {
+  _ = @marks.get_or_insert(cell_of(point), symbol)
 }
+
+// What's drawn in the point's cell.
+pub fn Plot.shown_at(self, point: Point) -> Char { @symbol_at(cell_of(point)) }
 
 pub fn Plot.draw(self) -> Text {
   var drawing = ""

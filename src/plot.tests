@@ -9,9 +9,9 @@ fn sample() -> Plot { plot_with_paint(outline([(30, 10), (80, 10), (30, 60)]), 1
 
 test "each attraction has its corner" {
   var plot = sample()
-  _ = plot.mark(at(0, 0), 'D')
-  _ = plot.mark(at(100, 0), 'P')
-  _ = plot.mark(at(0, 100), 'H')
+  plot.mark(at(0, 0), 'D')
+  plot.mark(at(100, 0), 'P')
+  plot.mark(at(0, 100), 'H')
   lines = copy plot.draw().lines().map(line => Text(line))
   expect lines[0].trim() == "0 /P\\ 100"
   expect lines[height].starts_with("100 /H") and lines[height].ends_with("D\\ 0")
@@ -21,7 +21,7 @@ test "each attraction has its corner" {
 // An empty triangle, with a star at one point.
 fn starred(point: Point) -> Text {
   var plot = Plot { shades: Map(), marks: Map() }
-  _ = plot.mark(point, '*')
+  plot.mark(point, '*')
   plot.draw()
 }
 
@@ -77,8 +77,9 @@ test "a region that's smaller than a cell still shows" {
 
 test "the first mark in a cell stays, and stands for the later ones" {
   var plot = sample()
-  expect plot.mark(at(20, 20), 'A') == 'A'
-  expect plot.mark(at(20.1, 20), 'B') == 'A'
+  plot.mark(at(20, 20), 'A')
+  plot.mark(at(20.1, 20), 'B')
+  expect plot.shown_at(at(20, 20)) == 'A' and plot.shown_at(at(20.1, 20)) == 'A'
   expect plot.draw().contains("A") and not plot.draw().contains("B")
 }
 

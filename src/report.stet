@@ -15,6 +15,7 @@ const solvent_symbols = "ABCDEFGHIJKLMNOPQRSTUVWYZ"  // X would look like the pa
 const patch_symbols = solvent_symbols.lower_ascii()
 const rank_symbols = "123456789"
 
+// The report's sections, in order, with an empty line between them.
 pub fn render(
   study: Study,
   margin: Length,
@@ -22,42 +23,54 @@ pub fn render(
   ladder: Ladder,
   batch: Batch? = none,
 ) -> Text {
-  // The tables add their marks to the plot, so it's drawn after them. A cell keeps its first
-  // mark, so candidates go first, then patches, then solvents.
+  plot = marked_plot(study, margin, ladder.candidates)
+  var sections = List<Text>()
+  sections.push(plot.draw())
+  sections.push(shade_key())
+  sections.push(solvent_table(study.solvents, plot))
+  sections.push(outlines_of(study))
+  if not study.patches.is_empty() { sections.push(patch_table(study, margin, plot)) }
+  sections.push(summary_of(ladder.tally, margin, plan))
+  if ladder.candidates.is_empty() {
+    sections.push(why_empty(ladder, margin) + suggestion(plan, study.solvents.size))
+  } else {
+    sections.push(candidate_table(study, ladder, plot))
+    if batch is some(size) {
+      sections.push(amount_table(ladder.candidates, study.solvents, size))
+    }
+  }
+
+  sections.join("\n")
+}
+
+// A cell keeps its first mark, so it shows its best candidate, or else its first patch, or else its
+// first solvent.
+fn marked_plot(study: Study, margin: Length, candidates: [Candidate]) -> Plot {
   var plot = Plot(study, margin)
-  findings = if ladder.candidates.is_empty() {
-    why_empty(ladder, margin) + suggestion(plan, study.solvents.size)
-  } else {
-    "{heading_of(ladder)}\n{candidate_table(study, ladder, edit plot)}"
+  for index, candidate in candidates {
+    plot.mark(candidate.point, Char(rank_symbols.get(index) else '*'))
   }
 
-  patches = if study.patches.is_empty() {
-    ""
-  } else {
-    "\nPatches already made:\n{patch_table(study, margin, edit plot)}"
+  for index, patch in study.patches {
+    plot.mark(patch.position(study.solvents), Char(patch_symbols.get(index) else '@'))
   }
 
-  solvents = solvent_table(study.solvents, edit plot)
-  outlines = outline_line("Varnish", study.varnish) + outline_line("Paint", study.paint)
-  summary = summary_of(ladder.tally, margin, plan)
-  amounts = if batch is some(size) and not ladder.candidates.is_empty() {
-    "\nTo mix {size} ml of each:\n{amount_table(ladder.candidates, study.solvents, size)}"
-  } else {
-    ""
+  for index, solvent in study.solvents {
+    plot.mark(solvent.shares.point(), Char(solvent_symbols.get(index) else '@'))
   }
 
-  [plot.draw(), shade_key(), solvents, outlines + patches, summary, findings + amounts].join("\n")
+  plot
 }
 
 fn shade_key() -> Text {
   Shade.all.map(shade => "{shade.symbol} {shade.meaning}").join("   ") + "\n"
 }
 
-fn solvent_table(solvents: [Solvent], edit plot: Plot) -> Text {
+fn solvent_table(solvents: [Solvent], plot: Plot) -> Text {
   var rows: List<List<Text>> = [["Mark", "Disp.", "Polar", "Hydr.", "Solvent"]]
-  for index, solvent in solvents {
+  for solvent in solvents {
     point = solvent.shares.point()
-    mark = plot.mark(point, Char(solvent_symbols.get(index) else '@'))
+    mark = plot.shown_at(point)
     rows.push(["{mark}"].list() + share_cells(point) + [as_printed(solvent.name)])
   }
 
@@ -65,19 +78,23 @@ fn solvent_table(solvents: [Solvent], edit plot: Plot) -> Text {
 }
 
 // A file that has lost a corner may still be valid, and corners can't be counted on the plot.
+fn outlines_of(study: Study) -> Text {
+  outline_line("Varnish", study.varnish) + outline_line("Paint", study.paint)
+}
+
 fn outline_line(material: Str, region: Region) -> Text {
   count = region.corners.size.with_noun("corner", "corners")
   corners = region.corners.map(corner => "({corner})").join(" ")
   "{material} outline, {count}: {corners}\n"
 }
 
-fn patch_table(study: Study, margin: Length, edit plot: Plot) -> Text {
+fn patch_table(study: Study, margin: Length, plot: Plot) -> Text {
   var rows: List<List<Text>> = [
     ["Mark", "Clearance", "Disp.", "Polar", "Hydr.", "Verdict", "By volume"],
   ]
-  for index, patch in study.patches {
+  for patch in study.patches {
     point = patch.position(study.solvents)
-    mark = plot.mark(point, Char(patch_symbols.get(index) else '@'))
+    mark = plot.shown_at(point)
     verdict = judge_patch(study, point, margin)
     clearance = verdict.clearance().map(distance => "{distance.rounded_down()}") else "-"
     rows.push(
@@ -87,7 +104,7 @@ fn patch_table(study: Study, margin: Length, edit plot: Plot) -> Text {
     )
   }
 
-  format_with_recipes(rows, [:right; 5])
+  format_with_recipes("Patches already made:", rows, [:right; 5])
 }
 
 table wording_of(verdict: Verdict) -> Str {
@@ -137,12 +154,12 @@ fn heading_of(ladder: Ladder) -> Text {
   "{heading} ({shown.with_commas()} of {ladder.tally.qualified.with_commas()}{hint}):"
 }
 
-fn candidate_table(study: Study, ladder: Ladder, edit plot: Plot) -> Text {
+fn candidate_table(study: Study, ladder: Ladder, plot: Plot) -> Text {
   var rows: List<List<Text>> = [
     ["Rank", "Mark", "Clearance", "Disp.", "Polar", "Hydr.", "By volume"],
   ]
   for index, candidate in ladder.candidates {
-    mark = plot.mark(candidate.point, Char(rank_symbols.get(index) else '*'))
+    mark = plot.shown_at(candidate.point)
     rows.push(
       ["{index + 1}", "{mark}", "{candidate.clearance.rounded_down()}"].list()
         + share_cells(candidate.point)
@@ -150,7 +167,7 @@ fn candidate_table(study: Study, ladder: Ladder, edit plot: Plot) -> Text {
     )
   }
 
-  format_with_recipes(rows, [:right; 6])
+  format_with_recipes(heading_of(ladder), rows, [:right; 6])
 }
 
 fn amount_table(candidates: [Candidate], solvents: [Solvent], batch: Batch) -> Text {
@@ -166,19 +183,26 @@ fn amount_table(candidates: [Candidate], solvents: [Solvent], batch: Batch) -> T
     rows.push(["{index + 1}", instruction])
   }
 
-  format_with_recipes(rows, [:right])
+  format_with_recipes("To mix {batch} ml of each:", rows, [:right])
 }
 
-// Formats a table whose rows end in recipes. `format_table` would drop their left-to-right marks,
-// so it's given a placeholder for each.
-fn format_with_recipes(take rows: List<List<Text>>, alignments: [unicode.Align]) -> Text {
+// Formats a table whose rows end in recipes, under its title. `format_table` would drop their
+// left-to-right marks, so it's given a placeholder for each.
+fn format_with_recipes(
+  title: Str,
+  take rows: List<List<Text>>,
+  alignments: [unicode.Align],
+) -> Text {
   placeholder = "?"
-  var last_cells = List<Text>(), formatted = ""
+  var last_cells = List<Text>()
   for edit row in rows {
     last_cells.push(replace(edit row[row.size - 1], placeholder))
   }
 
-  for index, line in unicode.format_table(rows, alignments).lines() {
+  aligned = unicode.format_table(rows, alignments)
+  var formatted = "{title}\n"
+  formatted.reserve(aligned.size + last_cells.sum(cell => cell.size))
+  for index, line in aligned.lines() {
     formatted.add("{line.trim_suffix(placeholder)}{last_cells[index]}\n")
   }
 
