@@ -51,6 +51,7 @@ fn is_invisible(char: Char) -> Bool {
 
 // Whether a printed name would draw the figures after it into its own direction.
 pub fn has_right_to_left(printed: Str) -> Bool {
+  if printed.is_ascii() { return false }
   printed.chars.any(char => {
     is_in_right_to_left_range(char) and unicode.category(char) is not :nonspacing_mark
   })
