@@ -51,5 +51,3 @@ The report:
 - With a spacing, the heading says "more than N apart". Its brackets are left out if all that qualify are listed, and have "; --top shows more" just when a larger `--top` would list more. If some qualify and none is listed, "No new mixture: all that qualify are within N of a patch." replaces the list.
 - Directly under "No mixture qualifies" or "No new mixture" comes "Finer steps may find one: try --step 1.", just when that would try more blends: the step is above 1, `--ingredients` is above 1, and there are at least two solvents. The program doesn't try those steps itself.
 - An empty line comes before the amounts, whose ranks and names are as in the list.
-- On the plot, ranks 1 to 9 are digits and later ones are `*`. The first 25 solvents are capital letters and the first 25 patches are small ones, both skipping X, and later ones are `@`. A cell shows its best candidate, else its first patch, else its first solvent, and every Mark column gives what the cell shows.
-- A cell is shaded as part of a region if the outline passes through it, and as margin if any of it is within the margin. So regions and the margin look a little larger than they are, and a candidate's mark may sit among the margin's cells.
