@@ -30,6 +30,8 @@ fn search_spaced(
   var candidates = List<Candidate>(), taken = taken_by_patches(study, spacing)
   for level in reverse 0..band_count {
     invariant taken.spacing == spacing and mirrors(taken, candidates, study)
+
+    // Whatever isn't settled yet is in a band that's still to come.
     invariant has_settled(candidates, level, [], study, margin, plan, spacing)
 
     ranked = ranked_in(bands[level], study, margin, taken)

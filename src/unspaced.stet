@@ -18,7 +18,6 @@ fn search_unspaced(study: Study, margin: Length, plan: Plan, limit: Limit) -> La
   var candidates = List<Candidate>(), tally = Tally {}
   var next = plan.first_blend(study.solvents.size)
   while take next is some(blend) {
-    invariant every candidate in candidates { is_eligible(candidate, study, margin, plan) }
     invariant every candidate in candidates { is_before(candidate.blend, next) }
 
     // This is what lets a stable sort by clearance alone settle the ties.

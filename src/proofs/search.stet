@@ -42,6 +42,7 @@ proof fn step_passes_one(plan: Plan, solvent_count: Size, blend: Blend, next: Bl
       other.blend == blend
     }
   } by {
+    // Neither of the two blends precedes the other, so they're the same.
     blends.order_is_total(plan, solvent_count, blend, other.blend)
   }
 }
